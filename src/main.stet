@@ -1,0 +1,57 @@
+// Reads the command line, runs one command on the saved class, and prints what it returns.
+import cli
+import io
+import system
+import ./class { Refusal }
+import ./commands
+import ./names { Name }
+import ./storage
+
+// Chooses the paintings for a class exhibition, from a few two-way choices each week.
+data Options {
+  folder: cli.File?,  // where the class is kept (default: exhibition)
+  command: Command,
+}
+
+type Command =
+  | join(names: Names)                   // add students, or guests who only judge
+  | enter(student: Name, titles: Names)  // enter a student's paintings, and number them
+  | list                                 // list the paintings
+
+type Names = List<Name> where it.size > 0
+
+Options is cli.Cli { folder as "--folder DIR", command as "COMMAND" }
+
+fn run(folder: Path, command: Command) -> Text {
+  match command {
+    :join(students) => {
+      storage.start(folder)
+      storage.change(folder, (edit class) => commands.join(edit class, students))
+    }
+    :enter(student, titles) =>
+      storage.change(folder, (edit class) => { commands.enter(edit class, student, titles) })
+    :list => commands.list(storage.load(folder))
+  }
+}
+
+fn report_error(exit_code: u8, message: Str) -> u8 {
+  io.report(exit_code, "exhibit: {system.unquoted_line(message)}")
+}
+
+fn main() -> u8 {
+  options = cli.read<Options>("exhibit") catch e { return cli.report(e) }
+  folder: Path = if options.folder is some(named) { named.path() } else { "exhibition" }
+  output = run(folder, options.command) catch e {
+    return match e {
+      Refusal(refusal) => report_error(1, "{refusal}")
+      storage.StorageError(problem) => report_error(2, "{problem}")
+      io.Error(problem) => report_error(2, "{problem}")
+    }
+  }
+
+  io.write_stdout(output) catch e {
+    return report_error(3, "the command was carried out, but its output was lost: {e}")
+  }
+
+  0
+}

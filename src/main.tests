@@ -1,0 +1,102 @@
+// These tests run the real main on a simulated machine.
+import server/scenarios {
+  CommandResult, check_all_or_nothing, check_concurrent, read_file, run_command, start_command,
+  write_file,
+}
+
+const saved_file = "exhibition/class.json"
+
+fn with_tool(scene: fn()) { scenarios.run(main, autostart: false, scene) }
+
+// Runs a command that has to succeed, and returns what it printed.
+fn output_of(arguments: Str) -> Text {
+  run = run_command(arguments)
+  expect run.stderr == "" and run.exit_code == 0
+  run.stdout
+}
+
+// Runs a command that has to fail with this message, and to save nothing.
+fn expect_error(arguments: Str, exit_code: u8, message: Str) {
+  before = read_file(saved_file)
+  expect run_command(arguments) == CommandResult { exit_code, stderr: "exhibit: {message}\n" }
+  expect read_file(saved_file) == before
+}
+
+// Ann painted No. 1, Bea No. 2 and Cy No. 3.
+fn with_small_class(scene: fn()) {
+  with_tool(() => {
+    for command in ["join Ann Bea Cy", "enter Ann Heron", "enter Bea Pears", "enter Cy Fog"] {
+      _ = output_of(command)
+    }
+
+    scene()
+  })
+}
+
+test "students join, and their paintings are numbered" with scenarios {
+  with_tool(() => {
+    expect output_of("join Ann 'Bea Lee' ANN")
+      == "Ann joined.\nBea Lee joined.\nANN is in the class already.\n"
+    expect output_of("enter 'bea lee' Pears Fog") == "Pears is No. 1.\nFog is No. 2.\n"
+    expect output_of("enter Ann Fog fog") == "Fog is No. 3.\nfog was already entered as No. 3.\n"
+    expect output_of("list")
+      == "No. 1: Pears, by Bea Lee\nNo. 2: Fog, by Bea Lee\nNo. 3: Fog, by Ann\n"
+  })
+}
+
+test "a misspelled name doesn't become a second student" with scenarios {
+  with_small_class(() => expect_error("enter Anne Reeds", 1, "Anne hasn't joined the class"))
+}
+
+test "a name or a title is one line, and isn't blank" with scenarios {
+  with_small_class(() => {
+    expect run_command(each("join", "join ' '", "enter Ann 'a\nb'", "enter Ann")).exit_code == 2
+  })
+}
+
+test "each folder has its own class" with scenarios {
+  with_small_class(() => {
+    expect_error(
+      "--folder spring {each("list", "enter Ann Reeds")}",
+      2,
+      "there's no class here yet: start one with `exhibit join NAME...`",
+    )
+
+    expect output_of("--folder spring join Ann") == "Ann joined.\n"
+    expect output_of("--folder spring enter Ann Reeds") == "Reeds is No. 1.\n"
+  })
+}
+
+test "a damaged file is reported and kept" with scenarios {
+  with_small_class(() => {
+    damaged = each("", `{"students":[`, `{"paintings":[{"painter":0,"title":"Fog"}]}`)
+    write_file(saved_file, damaged)
+    run = run_command("join Dev")
+    expect run.exit_code == 2 and run.stderr.starts_with("exhibit: class.json is damaged")
+    expect read_file(saved_file) == damaged
+  })
+}
+
+test "lost output is reported" with scenarios {
+  with_small_class(() => {
+    process = start_command("list")
+    process.close_output()
+    expect process.wait_for_exit(1m) == 3
+  })
+}
+
+// Every command that saves, and one that only reads.
+table Sample | arguments: Str {
+  join       | "join Dev"
+  enter      | "enter Ann Reeds Dusk"
+  list       | "list"
+}
+
+test "two commands at once act as if one ran after the other" (first: Sample, second: Sample)
+    with scenarios {
+  with_small_class(() => check_concurrent(first.arguments, second.arguments))
+}
+
+test "whatever fails, the class is the old one or the new one" (command: Sample) with scenarios {
+  with_small_class(() => check_all_or_nothing(command.arguments))
+}

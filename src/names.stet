@@ -1,0 +1,30 @@
+// Students' names and paintings' titles, as the organizer types them.
+import unicode
+
+pub type Name = Text where is_printable(it), "must be one line of text, and not blank"
+
+fn is_printable(text: Str) -> Bool {
+  for char in text.chars {
+    if char.is_unsafe_to_print() { return false }
+  }
+
+  not unicode.trim(text).is_empty()
+}
+
+// Two spellings are one name if they differ only in case, spacing or how an accent was typed.
+// Otherwise a slip of the keyboard would make one student into two, with a place and a vote each.
+pub fn is_same(a: Str, b: Str) -> Bool { key(a) == key(b) }
+
+fn key(name: Str) -> Text {
+  var letters = ""
+  for char in name.chars {
+    if not char.is_space() { letters.push_char(char) }
+  }
+
+  unicode.name_key(letters)
+}
+
+expect is_same("Mary Ann", " mary  ANN ")
+expect is_same("Zo\u{eb}", "Zoe\u{308}")
+expect not is_same("Zo\u{eb}", "Zoe")
+expect Name.of(" ") is none and Name.of("Ann\nBea") is none and Name.of("Ann") is not none
