@@ -8,23 +8,73 @@ pub type StudentId = Int
 // The number that's pinned to a painting. The first is 1, and none is used twice.
 pub type PaintingNumber = Int
 
+// The number that's printed on a ballot. The first is 1, and none is used twice.
+pub type BallotNumber = Int
+
 pub data Student { name: Name }
 pub data Painting { painter: StudentId, title: Name }
+
+// The lower number comes first, so that there's only one way to write a pair.
+pub data Question { low: PaintingNumber, high: PaintingNumber, judge: StudentId }
+  where 1 <= low < high
+
+// `choice` is none until the ballot comes back.
+pub data Ballot { question: Question, choice: PaintingNumber? = none }
+  where choice is none or choice == question.low or choice == question.high
+
+pub data Vote { winner: PaintingNumber, loser: PaintingNumber }
 
 pub type Class {
   pub readonly students: List<Student> = [],
   pub readonly paintings: List<Painting> = [],
+  pub readonly ballots: List<Ballot> = [],
 }
   claim every painting in @paintings { 0 <= painting.painter < @students.size }
+  claim every ballot in @ballots {
+    0 <= ballot.question.judge < @students.size and ballot.question.high <= @paintings.size
+  }
+
+  // Nobody judges their own painting.
+  claim every ballot in @ballots {
+    @paintings[ballot.question.low - 1].painter != ballot.question.judge
+      and @paintings[ballot.question.high - 1].painter != ballot.question.judge
+  }
+
+  // Nobody has two ballots on one pair, and a ballot holds one choice, so nobody is counted twice.
+  // allow(slow-guard): a term has about a thousand ballots, and only the organizer writes the file.
+  claim every later in 0..@ballots.size {
+    every earlier in 0..later { @ballots[earlier].question != @ballots[later].question }
+  }
+
+  // A ballot's number always means the same question, and only `erase` undoes a choice.
+  claim every method { keeps_questions(old @ballots, @ballots) }
+  claim every method except [erase] { keeps_choices(old @ballots, @ballots) }
+
+spec fn keeps_questions(was: [Ballot], now: [Ballot]) -> Bool {
+  was.size <= now.size and every i in 0..was.size { now[i].question == was[i].question }
+}
+
+spec fn keeps_choices(was: [Ballot], now: [Ballot]) -> Bool {
+  was.size <= now.size
+    and every i in 0..was.size { was[i].choice is none or now[i].choice == was[i].choice }
+}
 
 pub Class is Json { is_saved = true }
 
-pub type Refusal = unknown_student(Text)
+pub type Refusal =
+  | unknown_student(Text)
+  | unknown_ballot(BallotNumber)
+  | not_on_ballot(ballot: BallotNumber, painting: PaintingNumber)
+  | answered_otherwise(BallotNumber)
 
 pub Refusal is Shown {
   fn text(self) -> Text {
     match self {
       :unknown_student(name) => "{name} hasn't joined the class"
+      :unknown_ballot(ballot) => "there's no ballot {ballot}"
+      :not_on_ballot(ballot, painting) => "No. {painting} isn't on ballot {ballot}"
+      :answered_otherwise(ballot) =>
+        "ballot {ballot} has another choice already, which `exhibit erase {ballot}` removes"
     }
   }
 }
@@ -56,4 +106,71 @@ pub fn Class.enter(edit self, student: Str, title: Name) -> (PaintingNumber, Boo
   if earlier is some(index) { return (index + 1, false) }
   @paintings.push(Painting { painter, title })
   (@paintings.size, true)
+}
+
+pub fn Question.of(judge: StudentId, a: PaintingNumber, b: PaintingNumber) -> Question {
+  Question { low: min(a, b), high: max(a, b), judge }
+}
+
+pub fn Class.may_judge(self, judge: StudentId, painting: PaintingNumber) -> Bool {
+  @paintings[painting - 1].painter != judge
+}
+
+// Returns the number of the ballot that asks this question. A question that has been asked before
+// keeps its ballot, so a lost slip can be printed again, and only one copy of it counts.
+pub fn Class.issue(edit self, question: Question) -> BallotNumber {
+  require 0 <= question.judge < @students.size, question.high <= @paintings.size
+  require @may_judge(question.judge, question.low), @may_judge(question.judge, question.high)
+  claim 1 <= result <= @ballots.size and @ballots[result - 1].question == question
+
+  if @ballots.find_where(ballot => ballot.question == question) is some(index) { return index + 1 }
+  @ballots.push(Ballot { question })
+  @ballots.size
+}
+
+// Returns false if this very choice was recorded already.
+pub fn Class.record(edit self, number: BallotNumber, choice: PaintingNumber) -> Bool {
+  claim succeeds == (1 <= number <= @ballots.size and accepts((old @ballots)[number - 1], choice))
+  claim if succeeds { @ballots[number - 1].choice == choice }
+  claim if fails { identical(self, old self) }
+  claim changes_only(number, old @ballots, @ballots)
+
+  if not (1 <= number <= @ballots.size) { fail Refusal.unknown_ballot(number) }
+  ballot = @ballots[number - 1]
+  if choice != ballot.question.low and choice != ballot.question.high {
+    fail Refusal.not_on_ballot(number, choice)
+  }
+
+  if ballot.choice == choice { return false }
+  if ballot.choice is not none { fail Refusal.answered_otherwise(number) }
+  @ballots[number - 1] = Ballot { ..ballot, choice }
+  true
+}
+
+// Takes back a choice that was recorded by mistake.
+pub fn Class.erase(edit self, number: BallotNumber) {
+  claim succeeds == (1 <= number <= @ballots.size)
+  claim if succeeds { @ballots[number - 1].choice is none }
+  claim changes_only(number, old @ballots, @ballots)
+
+  if not (1 <= number <= @ballots.size) { fail Refusal.unknown_ballot(number) }
+  @ballots[number - 1].choice = none
+}
+
+spec fn accepts(ballot: Ballot, choice: PaintingNumber) -> Bool {
+  (choice == ballot.question.low or choice == ballot.question.high)
+    and (ballot.choice is none or ballot.choice == choice)
+}
+
+spec fn changes_only(number: BallotNumber, was: [Ballot], now: [Ballot]) -> Bool {
+  was.size == now.size and every i in 0..was.size { i == number - 1 or now[i] == was[i] }
+}
+
+// Returns one vote for each ballot that has come back.
+pub fn Class.votes(self) -> List<Vote> {
+  @ballots.filter_map(ballot => {
+    winner = try ballot.choice
+    Question { low, high, .. } = ballot.question
+    Vote { winner, loser: if winner == low { high } else { low } }
+  })
 }

@@ -1,0 +1,62 @@
+import json
+
+const bea = 1
+const cy = 2
+
+// Ann painted No. 1 and No. 2, and Bea painted No. 3. Cy only judges.
+fn small_class() -> Class {
+  var class = Class.new()
+  for name in ["Ann", "Bea", "Cy"] { _ = class.join(name) }
+  _ = class.enter("Ann", "Heron")
+  _ = class.enter("Ann", "Reeds")
+  _ = class.enter("Bea", "Pears")
+  class
+}
+
+test "a pair has one ballot for each judge, whichever way round it's asked" {
+  var class = small_class()
+  expect class.issue(Question.of(cy, 1, 2)) == 1
+  expect class.issue(Question.of(bea, 1, 2)) == 2
+  expect class.issue(Question.of(cy, 2, 1)) == 1
+}
+
+test "a ballot counts once, however often it comes back" {
+  var class = small_class()
+  ballot = class.issue(Question.of(cy, 1, 3))
+  expect class.votes().is_empty()
+  expect class.record(ballot, 3)
+  expect not class.record(ballot, 3)
+  expect class.record(ballot, 1) fails :answered_otherwise(1)
+  expect class.votes() == [Vote { winner: 3, loser: 1 }]
+
+  class.erase(ballot)
+  expect class.record(ballot, 1)
+  expect class.votes() == [Vote { winner: 1, loser: 3 }]
+}
+
+test "a mistyped choice is refused" {
+  var class = small_class()
+  ballot = class.issue(Question.of(cy, 1, 3))
+  expect class.record(ballot, 2) fails :not_on_ballot(1, 2)
+  expect class.record(each(Int.min_value(), 0, 2), 1) fails :unknown_ballot(_)
+  expect class.erase(each(0, 2)) fails :unknown_ballot(_)
+}
+
+test "a file that was edited to break a rule isn't read" {
+  var class = small_class()
+  _ = class.record(class.issue(Question.of(cy, 1, 2)), 1)
+  _ = class.issue(Question.of(bea, 1, 2))
+  saved = json.encode(class)
+  expect json.decode_saved<Class>(saved) == class
+
+  (before, after) = each(
+    (`"judge":1`, `"judge":0`),                                    // Ann judges her own paintings.
+    (`"judge":1`, `"judge":2`),                                    // Cy has the same pair twice.
+    (`"low":1,"high":2,"judge":1`, `"low":2,"high":1,"judge":2`),  // So he does here.
+    (`"judge":1`, `"judge":3`),
+    (`"high":2`, `"high":4`),
+    (`"choice":1`, `"choice":3`),
+  )
+
+  expect json.try_decode<Class>(saved.replace(before, after)) is none
+}
