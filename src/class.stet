@@ -11,8 +11,8 @@ pub type PaintingNumber = Int
 // The number that's printed on a ballot. The first is 1, and none is used twice.
 pub type BallotNumber = Int
 
-pub data Student { name: Name }
-pub data Painting { painter: StudentId, title: Name }
+pub data Student { name: Name, has_left: Bool = false }
+pub data Painting { painter: StudentId, title: Name, is_withdrawn: Bool = false }
 
 // The lower number comes first, so that there's only one way to write a pair.
 pub data Question { low: PaintingNumber, high: PaintingNumber, judge: StudentId }
@@ -63,6 +63,7 @@ pub Class is Json { is_saved = true }
 
 pub type Refusal =
   | unknown_student(Text)
+  | unknown_painting(PaintingNumber)
   | unknown_ballot(BallotNumber)
   | not_on_ballot(ballot: BallotNumber, painting: PaintingNumber)
   | answered_otherwise(BallotNumber)
@@ -71,6 +72,7 @@ pub Refusal is Shown {
   fn text(self) -> Text {
     match self {
       :unknown_student(name) => "{name} hasn't joined the class"
+      :unknown_painting(painting) => "there's no painting No. {painting}"
       :unknown_ballot(ballot) => "there's no ballot {ballot}"
       :not_on_ballot(ballot, painting) => "No. {painting} isn't on ballot {ballot}"
       :answered_otherwise(ballot) =>
@@ -91,21 +93,53 @@ pub fn Class.student_named(self, name: Str) -> StudentId {
 
 // Returns false if the student was in the class already.
 pub fn Class.join(edit self, name: Name) -> Bool {
-  if @find_student(name) is not none { return false }
+  if @find_student(name) is some(id) { return replace(edit @students[id].has_left, false) }
   @students.push(Student { name })
   true
+}
+
+// A student who leaves gets no more ballots. Their paintings and their votes stay.
+pub fn Class.leave(edit self, name: Str) {
+  id = @student_named(name)
+  @students[id].has_left = true
 }
 
 // Returns the painting's number, and whether it's new. Entering it again changes nothing.
 pub fn Class.enter(edit self, student: Str, title: Name) -> (PaintingNumber, Bool) {
   painter = @student_named(student)
   earlier = @paintings.find_where(painting => {
-    painting.painter == painter and names.is_same(painting.title, title)
+    painting.painter == painter
+      and not painting.is_withdrawn
+      and names.is_same(painting.title, title)
   })
 
   if earlier is some(index) { return (index + 1, false) }
   @paintings.push(Painting { painter, title })
   (@paintings.size, true)
+}
+
+pub fn Class.withdraw(edit self, number: PaintingNumber) {
+  if not (1 <= number <= @paintings.size) { fail Refusal.unknown_painting(number) }
+  @paintings[number - 1].is_withdrawn = true
+}
+
+pub fn Class.is_entered(self, number: PaintingNumber) -> Bool {
+  1 <= number <= @paintings.size and not @paintings[number - 1].is_withdrawn
+}
+
+// Returns the numbers of the paintings that haven't been withdrawn.
+pub fn Class.entered(self) -> List<PaintingNumber> {
+  claim every number: Int { result.has(number) == @is_entered(number) }
+  claim every later in 0..result.size {
+    every i in 0..later { result[i] < result[later] }
+  }
+
+  var numbers = List<PaintingNumber>()
+  for index, painting in @paintings {
+    if not painting.is_withdrawn { numbers.push(index + 1) }
+  }
+
+  numbers
 }
 
 pub fn Question.of(judge: StudentId, a: PaintingNumber, b: PaintingNumber) -> Question {
@@ -166,11 +200,19 @@ spec fn changes_only(number: BallotNumber, was: [Ballot], now: [Ballot]) -> Bool
   was.size == now.size and every i in 0..was.size { i == number - 1 or now[i] == was[i] }
 }
 
-// Returns one vote for each ballot that has come back.
+// Returns one vote for each ballot that has come back. A withdrawn painting's ballots don't count,
+// since it may have been entered under the wrong name, and then shown to its own painter.
 pub fn Class.votes(self) -> List<Vote> {
+  claim result.size == @ballots.count(ballot => {
+    ballot.choice is not none
+      and @is_entered(ballot.question.low)
+      and @is_entered(ballot.question.high)
+  })
+
   @ballots.filter_map(ballot => {
     winner = try ballot.choice
     Question { low, high, .. } = ballot.question
+    if not (@is_entered(low) and @is_entered(high)) { return none }
     Vote { winner, loser: if winner == low { high } else { low } }
   })
 }

@@ -34,6 +34,16 @@ test "a ballot counts once, however often it comes back" {
   expect class.votes() == [Vote { winner: 1, loser: 3 }]
 }
 
+test "a withdrawn painting's votes don't count, even if they come back late" {
+  var class = small_class()
+  _ = class.record(class.issue(Question.of(cy, 1, 2)), 2)
+  _ = class.record(class.issue(Question.of(cy, 1, 3)), 1)
+  late = class.issue(Question.of(cy, 2, 3))
+  class.withdraw(3)
+  expect class.record(late, 3)
+  expect class.votes() == [Vote { winner: 2, loser: 1 }]
+}
+
 test "a mistyped choice is refused" {
   var class = small_class()
   ballot = class.issue(Question.of(cy, 1, 3))

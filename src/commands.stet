@@ -1,5 +1,5 @@
 // What each command does to a class, and the text that it prints. Nothing here uses a port.
-import ./class { Class }
+import ./class { Class, PaintingNumber }
 import ./names { Name }
 
 pub fn join(edit class: Class, students: [Name]) -> Text {
@@ -12,6 +12,11 @@ pub fn join(edit class: Class, students: [Name]) -> Text {
   report
 }
 
+pub fn leave(edit class: Class, student: Str) -> Text {
+  class.leave(student)
+  "{student} gets no more ballots.\n"
+}
+
 pub fn enter(edit class: Class, student: Str, titles: [Name]) -> Text {
   var report = ""
   for title in titles {
@@ -22,11 +27,18 @@ pub fn enter(edit class: Class, student: Str, titles: [Name]) -> Text {
   report
 }
 
-pub fn list(class: Class) -> Text {
-  var report = ""
-  for index, painting in class.paintings {
-    report.add("No. {index + 1}: {painting.title}, by {class.students[painting.painter].name}\n")
-  }
+pub fn withdraw(edit class: Class, number: PaintingNumber) -> Text {
+  class.withdraw(number)
+  "Withdrew {caption(class, number)}"
+}
 
-  report
+pub fn list(class: Class) -> Text { captions(class, class.entered()) }
+
+fn captions(class: Class, numbers: [PaintingNumber]) -> Text {
+  numbers.map(number => caption(class, number)).join("")
+}
+
+fn caption(class: Class, number: PaintingNumber) -> Text {
+  painting = class.paintings[number - 1]
+  "No. {number}: {painting.title}, by {class.students[painting.painter].name}\n"
 }

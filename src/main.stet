@@ -15,7 +15,9 @@ data Options {
 
 type Command =
   | join(names: Names)                   // add students, or guests who only judge
+  | leave(name: Name)                    // stop printing ballots for someone, until they join again
   | enter(student: Name, titles: Names)  // enter a student's paintings, and number them
+  | withdraw(painting: Int)              // take a painting out
   | list                                 // list the paintings
 
 type Names = List<Name> where it.size > 0
@@ -28,8 +30,11 @@ fn run(folder: Path, command: Command) -> Text {
       storage.start(folder)
       storage.change(folder, (edit class) => commands.join(edit class, students))
     }
+    :leave(student) => storage.change(folder, (edit class) => commands.leave(edit class, student))
     :enter(student, titles) =>
       storage.change(folder, (edit class) => { commands.enter(edit class, student, titles) })
+    :withdraw(number) =>
+      storage.change(folder, (edit class) => commands.withdraw(edit class, number))
     :list => commands.list(storage.load(folder))
   }
 }

@@ -48,6 +48,23 @@ test "a misspelled name doesn't become a second student" with scenarios {
   with_small_class(() => expect_error("enter Anne Reeds", 1, "Anne hasn't joined the class"))
 }
 
+test "a withdrawn painting's number isn't used again" with scenarios {
+  with_small_class(() => {
+    expect output_of("withdraw 3") == "Withdrew No. 3: Fog, by Cy\n"
+    expect output_of("list") == "No. 1: Heron, by Ann\nNo. 2: Pears, by Bea\n"
+    expect output_of("enter Cy Fog") == "Fog is No. 4.\n"
+    expect_error("withdraw 5", 1, "there's no painting No. 5")
+  })
+}
+
+test "a student who leaves keeps their paintings, and may come back" with scenarios {
+  with_small_class(() => {
+    expect output_of("leave Cy") == "Cy gets no more ballots.\n"
+    expect output_of("list").contains("Fog, by Cy")
+    expect output_of("join Cy Cy") == "Cy joined.\nCy is in the class already.\n"
+  })
+}
+
 test "a name or a title is one line, and isn't blank" with scenarios {
   with_small_class(() => {
     expect run_command(each("join", "join ' '", "enter Ann 'a\nb'", "enter Ann")).exit_code == 2
@@ -89,6 +106,8 @@ test "lost output is reported" with scenarios {
 table Sample | arguments: Str {
   join       | "join Dev"
   enter      | "enter Ann Reeds Dusk"
+  leave      | "leave Cy"
+  withdraw   | "withdraw 3"
   list       | "list"
 }
 
