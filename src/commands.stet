@@ -1,6 +1,7 @@
 // What each command does to a class, and the text that it prints. Nothing here uses a port.
 import ./class { Class, PaintingNumber }
 import ./names { Name }
+import ./selection
 
 pub fn join(edit class: Class, students: [Name]) -> Text {
   var report = ""
@@ -33,6 +34,12 @@ pub fn withdraw(edit class: Class, number: PaintingNumber) -> Text {
 }
 
 pub fn list(class: Class) -> Text { captions(class, class.entered()) }
+
+pub fn select(class: Class) -> Text {
+  hanging = selection.select(class)
+  heading = "The exhibition: {hanging.size.with_noun("painting")}, in the order they were entered"
+  "{heading}\n\n{captions(class, hanging)}"
+}
 
 fn captions(class: Class, numbers: [PaintingNumber]) -> Text {
   numbers.map(number => caption(class, number)).join("")

@@ -5,6 +5,7 @@ import system
 import ./class { Refusal }
 import ./commands
 import ./names { Name }
+import ./selection
 import ./storage
 
 // Chooses the paintings for a class exhibition, from a few two-way choices each week.
@@ -19,6 +20,7 @@ type Command =
   | enter(student: Name, titles: Names)  // enter a student's paintings, and number them
   | withdraw(painting: Int)              // take a painting out
   | list                                 // list the paintings
+  | select                               // list the paintings that hang, with no ranks
 
 type Names = List<Name> where it.size > 0
 
@@ -36,6 +38,7 @@ fn run(folder: Path, command: Command) -> Text {
     :withdraw(number) =>
       storage.change(folder, (edit class) => commands.withdraw(edit class, number))
     :list => commands.list(storage.load(folder))
+    :select => commands.select(storage.load(folder))
   }
 }
 
@@ -49,6 +52,7 @@ fn main() -> u8 {
   output = run(folder, options.command) catch e {
     return match e {
       Refusal(refusal) => report_error(1, "{refusal}")
+      selection.NeedsVotes(shortage) => report_error(1, "{shortage}")
       storage.StorageError(problem) => report_error(2, "{problem}")
       io.Error(problem) => report_error(2, "{problem}")
     }

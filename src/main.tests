@@ -65,6 +65,22 @@ test "a student who leaves keeps their paintings, and may come back" with scenar
   })
 }
 
+test "the selection is listed, unless a painting would be left out for lack of votes"
+    with scenarios {
+  with_small_class(() => {
+    expect output_of("select")
+      == "The exhibition: 3 paintings, in the order they were entered\n\n"
+        + "No. 1: Heron, by Ann\nNo. 2: Pears, by Bea\nNo. 3: Fog, by Cy\n"
+    _ = output_of("enter Ann a b c d e f g h i j k l m n o p q r s")
+    expect_error(
+      "select",
+      1,
+      "no selection yet: 2 paintings would be left out without enough votes, so run another round "
+        + "of ballots",
+    )
+  })
+}
+
 test "a name or a title is one line, and isn't blank" with scenarios {
   with_small_class(() => {
     expect run_command(each("join", "join ' '", "enter Ann 'a\nb'", "enter Ann")).exit_code == 2

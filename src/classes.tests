@@ -1,0 +1,39 @@
+// Builds classes for the other modules' tests.
+import ./class { Class, PaintingNumber, Question, StudentId }
+
+// Student i enters `painting_counts[i]` paintings, which are numbered student by student.
+pub fn class_of(painting_counts: [Int]) -> Class {
+  var class = Class.new()
+  for student, count in painting_counts {
+    _ = class.join("Student {student}")
+    for study in 0..count { _ = class.enter("Student {student}", "Study {study}") }
+  }
+
+  class
+}
+
+// Records a vote by the first student who may still judge this pair.
+pub fn vote(edit class: Class, winner: PaintingNumber, loser: PaintingNumber) {
+  for judge in 0..class.students.size {
+    if not (class.may_judge(judge, winner) and class.may_judge(judge, loser)) { continue }
+    ballot = class.issue(Question.of(judge, winner, loser))
+    if class.ballots[ballot - 1].choice is none {
+      _ = class.record(ballot, winner)
+      return
+    }
+  }
+
+  panic("nobody is left to judge this pair")
+}
+
+// Each painting beats the next by three votes to one.
+pub fn vote_in_order(edit class: Class, best_first: [PaintingNumber]) {
+  for i in 1..best_first.size {
+    for _ in 0..3 { vote(edit class, best_first[i - 1], best_first[i]) }
+    vote(edit class, best_first[i], best_first[i - 1])
+  }
+}
+
+pub fn numbers(first: Int, last: Int) -> List<PaintingNumber> {
+  List.filled_by(last - first + 1, i => first + i)
+}

@@ -1,0 +1,127 @@
+// Decides which paintings hang.
+import ./class { Class, Painting, PaintingNumber, Vote }
+import ./ratings { Rating }
+
+pub const places = 20
+
+// A painting can't be left out on fewer votes than this.
+pub const min_votes = 4
+
+// Some paintings would be left out without a fair hearing. Naming them would give away their rank.
+pub data NeedsVotes { painting_count: Int }
+
+pub NeedsVotes is Shown {
+  fn text(self) -> Text {
+    "no selection yet: {@painting_count.with_noun("painting")} would be left out without enough "
+      + "votes, so run another round of ballots"
+  }
+}
+
+// Returns the paintings that hang, in the order of their numbers, which says nothing about rank.
+pub fn select(class: Class) -> List<PaintingNumber> {
+  claim if succeeds { result.size == min(20, class.entered().size) }
+  claim if succeeds {
+    every number in result { class.is_entered(number) }
+  }
+
+  claim if succeeds { is_rising(result) }
+  claim if succeeds { is_shared_fairly(class.paintings, class.entered(), result) }
+
+  // No painting is left out for lack of votes.
+  claim if succeeds {
+    every number in class.entered() {
+      result.has(number)
+        or (class.votes().count(vote => vote.winner == number or vote.loser == number) >= 4
+          and class.votes().any(vote => vote.loser == number))
+    }
+  }
+
+  // Once every painting has had its hearing, nothing holds the selection up.
+  claim if class.entered().all(number => is_heard(class.votes(), number)) { succeeds }
+
+  votes = class.votes()
+  hanging = leaders(class, ratings.estimate(class.paintings.size, votes))
+  unheard = class.entered().count(number => not hanging.has(number) and not is_heard(votes, number))
+  if unheard > 0 { fail NeedsVotes { painting_count: unheard } }
+  hanging
+}
+
+// A painting that has never lost may be rated low only because it has had few chances to win.
+pub fn is_heard(votes: [Vote], number: PaintingNumber) -> Bool {
+  vote_count(votes, number) >= min_votes and votes.any(vote => vote.loser == number)
+}
+
+pub fn vote_count(votes: [Vote], number: PaintingNumber) -> Int {
+  votes.count(vote => vote.winner == number or vote.loser == number)
+}
+
+// Returns the paintings that would hang on these ratings, in the order of their numbers.
+pub fn leaders(class: Class, rated: [Rating]) -> List<PaintingNumber> {
+  claim result.size == min(20, class.entered().size)
+  claim every number in result { class.is_entered(number) }
+  claim is_rising(result)
+  claim is_shared_fairly(class.paintings, class.entered(), result)
+
+  // Rounding keeps the last digits of the arithmetic from deciding a tie. The sort is stable, so
+  // a tie goes to the painting that was entered first.
+  ranked = class.entered().sorted_by(number => -(rated[number - 1].score * 1e6).round())
+  allot(class.paintings, ranked).sorted()
+}
+
+// Gives places to each student's best painting, and then to the others, in the order of `ranked`.
+fn allot(paintings: [Painting], ranked: [PaintingNumber]) -> List<PaintingNumber> {
+  proved require ranked.all_distinct(number => number)
+  claim result.size == min(20, ranked.size)
+  claim every number in result { ranked.has(number) }
+  claim result.all_distinct(number => number)
+  claim is_shared_fairly(paintings, ranked, result)
+
+  var firsts = List<PaintingNumber>(), others = List<PaintingNumber>()
+  for at, number in ranked {
+    invariant firsts.size + others.size == at
+    invariant every n in firsts { ranked[..at].has(n) and not others.has(n) }
+    invariant every n in others { ranked[..at].has(n) }
+    invariant firsts.all_distinct(n => n) and others.all_distinct(n => n)
+    invariant every a in firsts {
+      every b in firsts { a == b or not same_painter(paintings, a, b) }
+    }
+
+    invariant every done in ranked[..at] {
+      any first in firsts { same_painter(paintings, first, done) }
+    }
+
+    has_first = firsts.any(first => paintings[first - 1].painter == paintings[number - 1].painter)
+    if has_first { others.push(number) } else { firsts.push(number) }
+  }
+
+  var queue = firsts + others
+  queue.truncate(places)
+  queue
+}
+
+spec fn is_rising(numbers: [PaintingNumber]) -> Bool {
+  every later in 0..numbers.size {
+    every i in 0..later { numbers[i] < numbers[later] }
+  }
+}
+
+// If anyone has two places, then everyone who entered has one.
+spec fn is_shared_fairly(
+  paintings: [Painting],
+  entered: [PaintingNumber],
+  hanging: [PaintingNumber],
+) -> Bool {
+  if any a in hanging {
+    any b in hanging { a != b and same_painter(paintings, a, b) }
+  } {
+    every number in entered {
+      any hung in hanging { same_painter(paintings, hung, number) }
+    }
+  } else {
+    true
+  }
+}
+
+spec fn same_painter(paintings: [Painting], a: PaintingNumber, b: PaintingNumber) -> Bool {
+  paintings.get(a - 1)?.painter == paintings.get(b - 1)?.painter
+}

@@ -1,0 +1,81 @@
+import ./classes { class_of, numbers, vote, vote_in_order }
+
+// One student painted No. 1 to No. 22, and four guests only judge. No. 1 is the best liked.
+fn crowded_class() -> Class {
+  var class = class_of([22, 0, 0, 0, 0])
+  vote_in_order(edit class, numbers(1, 22))
+  class
+}
+
+test "if there's room for everything, no votes are needed" {
+  expect select(class_of([])).is_empty()
+  expect select(class_of([15, 5])) == numbers(1, 20)
+  expect select(class_of([15, 6])) fails NeedsVotes { painting_count: 1 }
+}
+
+test "the least liked student has a place before the favorite has a twentieth" {
+  var class = class_of([21, 2, 0, 0, 0, 0])
+  vote_in_order(edit class, numbers(1, 23))
+  expect select(class) == numbers(1, 19) + [22]
+}
+
+test "with more than twenty students, nobody has two places" {
+  var class = class_of([3] + List.filled(21, 1))
+  vote_in_order(edit class, numbers(1, 24))
+  expect select(class) == [1] + numbers(4, 22)
+}
+
+test "the list is in the order of the numbers, and not of the ranks" {
+  var class = class_of([22, 0, 0, 0, 0])
+  vote_in_order(edit class, numbers(1, 22).reversed())
+  expect select(class) == numbers(3, 22)
+}
+
+test "a withdrawn painting frees its place" {
+  var class = crowded_class()
+  class.withdraw(1)
+  expect select(class) == numbers(2, 21)
+}
+
+test "a newcomer is left out only after four votes" {
+  var class = crowded_class()
+  (newcomer, _) = class.enter("Student 0", "Late")
+  for _ in 0..3 { vote(edit class, 22, newcomer) }
+  expect select(class) fails NeedsVotes { painting_count: 1 }
+  vote(edit class, 22, newcomer)
+  expect select(class) == numbers(1, 20)
+}
+
+test "a painting that has never lost isn't left out" {
+  var class = class_of(List.filled(20, 1))
+  (newcomer, _) = class.enter("Student 0", "Late")
+  for loser in 2..=12 { vote(edit class, 1, loser) }
+  for loser in 2..=5 { vote(edit class, newcomer, loser) }
+  expect select(class) fails NeedsVotes { painting_count: 1 }
+  vote(edit class, 1, newcomer)
+  expect select(class) == numbers(1, 20)
+}
+
+type PaintingCount = Int where 0 <= it <= 5
+type Score = Int where -3 <= it <= 3
+
+// The model fills one place at a time, with the best painting whose painter may have it.
+test "places go by score, as far as sharing them allows" (
+  counts: [PaintingCount; 24],
+  scores: [Score; 120],
+  student_count: u8,
+) {
+  class = class_of(counts.first_items(Int(student_count) % 25).map(count => Int(count)))
+  var waiting = numbers(1, class.paintings.size), hung = List<Int>(), served = Set<Int>()
+  while hung.size < 20 and not waiting.is_empty() {
+    unserved = waiting.filter(number => not served.has(class.paintings[number - 1].painter))
+    candidates = if unserved.is_empty() { copy waiting } else { unserved }
+    best = candidates.min_by(number => (-scores[number - 1], number)) else panic("one is waiting")
+    hung.push(best)
+    served.add(class.paintings[best - 1].painter)
+    waiting.retain(number => number != best)
+  }
+
+  rated = scores.map(score => Rating { score: F64(score), variance: 1.0 })
+  expect leaders(class, rated) == hung.sorted()
+}
