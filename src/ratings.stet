@@ -18,21 +18,29 @@ pub fn estimate(painting_count: Size, votes: [Vote]) -> List<Rating> {
   claim result.size == painting_count
 
   strengths = fit(painting_count, votes)
-  var information = strengths.map(strength => 2.0 * imagined_wins * evenness(strength, 1.0))
+  var known = strengths.map(strength => 2.0 * imagined_wins * evenness(strength, 1.0))
   for vote in votes {
     learned = evenness(strengths[vote.winner - 1], strengths[vote.loser - 1])
-    information[vote.winner - 1] += learned
-    information[vote.loser - 1] += learned
+    known[vote.winner - 1] += learned
+    known[vote.loser - 1] += learned
   }
 
   List.filled_by(painting_count, i => {
     // A painting that wins every vote has nothing to bound it above but the imagined loss, which
     // would leave it less certain than one with no votes at all.
-    Rating { score: strengths[i].ln(), variance: 1.0 / max(information[i], imagined_wins / 2.0) }
+    Rating { score: strengths[i].ln(), variance: 1.0 / max(known[i], imagined_wins / 2.0) }
   })
 }
 
-// How much one vote between paintings of these strengths tells us. It's most for an even match.
+// How much one vote between these paintings would tell us. It's most for an even match.
+pub fn information(a: Rating, b: Rating) -> F64 { evenness(a.score.exp(), b.score.exp()) }
+
+// The chance that the class really prefers the one with the lower score. The factor of 1.7 makes
+// the logistic curve close to the normal one.
+pub fn chance_of_wrong_order(a: Rating, b: Rating) -> F64 {
+  1.0 / (1.0 + (1.7 * (a.score - b.score).abs() / (a.variance + b.variance).sqrt()).exp())
+}
+
 fn evenness(a: F64, b: F64) -> F64 { a * b / ((a + b) * (a + b)) }
 
 // Finds the strengths under which each painting is expected to win as often as it did.

@@ -1,0 +1,172 @@
+// Chooses the next questions. Each is about the painting that most needs a vote, and pairs it with
+// the one that will tell us most. The plan depends only on the votes so far, so until more are
+// recorded, planning again gives the same questions.
+import random
+import ./class { Class, PaintingNumber, Question, StudentId }
+import ./ratings { Rating }
+import ./selection
+
+// A painting that's in the running.
+type Prospect {
+  number: PaintingNumber,
+  painter: StudentId,
+  rating: Rating,
+  hangs: Bool,          // on the votes so far
+  painter_places: Int,  // how many of its painter's paintings hang
+  votes_wanted: Int,    // how many more it needs for a fair hearing
+  doubt: F64 = 0.0,     // the chance that it's on the wrong side of the cutoff
+}
+
+type Round {
+  prospects: List<Prospect>,
+  asked: Set<Question>,  // answered before, or planned in this round
+  meetings: Map<(PaintingNumber, PaintingNumber), Int>,  // how often each pair has been asked
+  shown: Set<(StudentId, PaintingNumber)> = Set(),  // in this round
+}
+
+// Even a safe painting is worth an occasional vote, since later entries may move the cutoff.
+const least_doubt = 0.01
+
+// A painting that needs a hearing is treated as a toss-up.
+const greatest_doubt = 0.5
+
+// The votes that a round gives to a painting that would be left out, though it has never lost.
+const votes_for_unbeaten = 2
+
+// Returns `per_judge` questions for each judge, or as many as they haven't yet answered.
+pub fn plan(class: Class, judges: [StudentId], per_judge: Int) -> List<Question> {
+  var round = Round { prospects: prospects(class), asked: Set(), meetings: Map() }
+  for ballot in class.ballots {
+    if ballot.choice is not none { round.note(ballot.question) }
+  }
+
+  // Ties are broken in a different order each week, so that no number or judge always goes first.
+  var rng = random.new(round.asked.size), waiting = copy judges
+  rng.shuffle(edit round.prospects)
+  rng.shuffle(edit waiting)
+
+  // Judges take turns, so that a newcomer's votes come from different people.
+  var questions = List<Question>()
+  for _ in 0..per_judge {
+    if waiting.is_empty() { break }
+    for judge in replace(edit waiting, []) {
+      question = round.ask(judge) else continue
+      questions.push(question)
+      waiting.push(judge)
+    }
+  }
+
+  questions
+}
+
+fn prospects(class: Class) -> List<Prospect> {
+  votes = class.votes()
+  rated = ratings.estimate(class.paintings.size, votes)
+  hanging = selection.leaders(class, rated)
+  all = class.entered().map(number => {
+    painter = class.paintings[number - 1].painter
+    hangs = hanging.has(number)
+    shortfall = max(selection.min_votes - selection.vote_count(votes, number), 0)
+    is_at_risk = not hangs and not selection.is_heard(votes, number)
+    Prospect {
+      number,
+      painter,
+      rating: rated[number - 1],
+      hangs,
+      painter_places: hanging.count(hung => class.paintings[hung - 1].painter == painter),
+      votes_wanted: if shortfall == 0 and is_at_risk { votes_for_unbeaten } else { shortfall },
+    }
+  })
+
+  all.map(prospect => {
+    var doubt = least_doubt
+    for other in all {
+      if are_rivals(prospect, other) {
+        doubt = max(doubt, ratings.chance_of_wrong_order(prospect.rating, other.rating))
+      }
+    }
+
+    Prospect { ..prospect, doubt }
+  })
+}
+
+// Whether one of these could take the other's place. There's more than one cutoff, since a
+// student's only place can go just to their own paintings, or to a student who has none.
+fn are_rivals(a: Prospect, b: Prospect) -> Bool {
+  if a.hangs == b.hangs { return false }
+  (hung_places, other_places) = if a.hangs {
+    (a.painter_places, b.painter_places)
+  } else {
+    (b.painter_places, a.painter_places)
+  }
+
+  a.painter == b.painter or hung_places > 1 or other_places == 0
+}
+
+// How much another vote on this painting is worth.
+fn Prospect.worth(self) -> F64 {
+  @rating.variance * if @votes_wanted > 0 { greatest_doubt } else { @doubt }
+}
+
+// Plans this judge's next question, or returns none if they have had every pair.
+fn Round.ask(edit self, judge: StudentId) -> Question? {
+  (subject, partner) = try @best_pair(judge)
+  question = Question.of(judge, @prospects[subject].number, @prospects[partner].number)
+  @note(question)
+
+  // Count on the answer, so that the round's other questions go elsewhere.
+  learned = ratings.information(@prospects[subject].rating, @prospects[partner].rating)
+  for index in [subject, partner] {
+    edit prospect = @prospects[index]
+    prospect.rating.variance = 1.0 / (1.0 / prospect.rating.variance + learned)
+    prospect.votes_wanted = max(prospect.votes_wanted - 1, 0)
+    @shown.add((judge, prospect.number))
+  }
+
+  question
+}
+
+fn Round.note(edit self, question: Question) {
+  @asked.add(question)
+  @meetings.increment((question.low, question.high))
+}
+
+// Returns two positions in `prospects`. Where there's a choice, a judge sees a painting only once
+// in a round, unless it still needs a hearing.
+fn Round.best_pair(self, judge: StudentId) -> (Int, Int)? {
+  var candidates = List<Int>()
+  for index, prospect in @prospects {
+    if prospect.painter != judge { candidates.push(index) }
+  }
+
+  candidates.sort_by(index => {
+    prospect = @prospects[index]
+    (prospect.votes_wanted == 0, @shown.has((judge, prospect.number)), -prospect.worth())
+  })
+
+  for subject in candidates {
+    number = @prospects[subject].number
+    partners = candidates.filter(index => {
+      index != subject and not @asked.has(Question.of(judge, number, @prospects[index].number))
+    })
+
+    partner = partners.min_by(index => {
+      other = @prospects[index]
+      (@shown.has((judge, other.number)), -@pair_worth(@prospects[subject], other))
+    }) else continue
+
+    return (subject, partner)
+  }
+
+  none
+}
+
+// An even match tells us most. A close call is best settled face to face, and otherwise a pair that
+// others have had tells us less. Until both have had their votes, it's too early to call them
+// rivals.
+fn Round.pair_worth(self, a: Prospect, b: Prospect) -> F64 {
+  meetings = @meetings.get((min(a.number, b.number), max(a.number, b.number))) else 0
+  is_close_call = are_rivals(a, b) and a.votes_wanted == 0 and b.votes_wanted == 0
+  weight = if is_close_call { 2.0 } else { 1.0 / F64(1 + meetings) }
+  (a.worth() + b.worth()) * ratings.information(a.rating, b.rating) * weight
+}

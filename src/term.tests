@@ -1,0 +1,75 @@
+// Plays whole terms with simulated students, who each see a painting's true merit through noise.
+import random
+import ./class { Class, PaintingNumber, Question, StudentId }
+import ./classes { class_of, numbers }
+import ./planner
+import ./ratings { Rating }
+import ./selection
+
+type Term { class: Class, merits: List<F64> = [], rng: random.Rng }
+
+fn Term.everyone(self) -> List<StudentId> { numbers(0, @class.students.size - 1) }
+
+fn Term.enter(edit self) {
+  _ = @class.enter("Student {@rng.below(@class.students.size)}", "Study {@merits.size}")
+  @merits.push(1.5 * @rng.normal())
+}
+
+fn Term.answer(edit self, question: Question) {
+  lead = @merits[question.low - 1] - @merits[question.high - 1]
+  choice = if @rng.chance(1.0 / (1.0 + (-lead).exp())) { question.low } else { question.high }
+  ballot = @class.issue(question)
+  if @class.ballots[ballot - 1].choice is none { _ = @class.record(ballot, choice) }
+}
+
+fn Term.aimed_round(edit self) {
+  for question in planner.plan(@class, @everyone(), 3) { @answer(question) }
+}
+
+fn Term.random_round(edit self) {
+  for judge in @everyone() {
+    allowed = @class.entered().filter(number => @class.may_judge(judge, number))
+    for _ in 0..3 {
+      pair = @rng.sample(allowed, 2)
+      @answer(Question.of(judge, pair[0], pair[1]))
+    }
+  }
+}
+
+// Twelve weeks, with twenty paintings in the first and five more in each of the next eight.
+fn play(seed: Int, student_count: Size, round: fn(edit Term)) -> Term {
+  var term = Term { class: class_of(List.filled(student_count, 0)), rng: random.new(seed) }
+  for week in 0..12 {
+    for _ in 0..if week == 0 { 20 } else if week <= 8 { 5 } else { 0 } { term.enter() }
+    round(edit term)
+  }
+
+  term
+}
+
+// How many of the paintings that should hang wouldn't.
+fn Term.mistakes(self) -> Int {
+  deserving = selection.leaders(@class, @merits.map(score => Rating { score, variance: 1.0 }))
+  found = selection.leaders(@class, ratings.estimate(@merits.size, @class.votes()))
+  deserving.count(number => not found.has(number))
+}
+
+test "aimed ballots make at least a fifth fewer mistakes than random ones" {
+  set_time_limit(120s)
+  student_count = each(8, 14, 24)
+  var aimed = 0, unaimed = 0
+  for seed in 0..40 {
+    aimed += play(seed, student_count, (edit term) => term.aimed_round()).mistakes()
+    unaimed += play(seed, student_count, (edit term) => term.random_round()).mistakes()
+  }
+
+  expect aimed * 5 <= unaimed * 4
+}
+
+test "a term can end on time, or one round after a last-minute entry" {
+  var term = play(each(0..20), 14, (edit playing) => playing.aimed_round())
+  expect selection.select(term.class).size == 20
+  for _ in 0..3 { term.enter() }
+  term.aimed_round()
+  expect selection.select(term.class).size == 20
+}
