@@ -67,6 +67,7 @@ pub type Refusal =
   | unknown_ballot(BallotNumber)
   | not_on_ballot(ballot: BallotNumber, painting: PaintingNumber)
   | answered_otherwise(BallotNumber)
+  | nothing_to_ask
 
 pub Refusal is Shown {
   fn text(self) -> Text {
@@ -77,6 +78,8 @@ pub Refusal is Shown {
       :not_on_ballot(ballot, painting) => "No. {painting} isn't on ballot {ballot}"
       :answered_otherwise(ballot) =>
         "ballot {ballot} has another choice already, which `exhibit erase {ballot}` removes"
+      :nothing_to_ask =>
+        "these judges have no pair left to compare: enter more paintings, or have a guest join"
     }
   }
 }

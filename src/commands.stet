@@ -1,7 +1,9 @@
 // What each command does to a class, and the text that it prints. Nothing here uses a port.
-import ./class { Class, PaintingNumber }
+import ./class { BallotNumber, Class, PaintingNumber, Refusal, StudentId }
 import ./names { Name }
+import ./planner
 import ./selection
+import ./slips
 
 pub fn join(edit class: Class, students: [Name]) -> Text {
   var report = ""
@@ -34,6 +36,32 @@ pub fn withdraw(edit class: Class, number: PaintingNumber) -> Text {
 }
 
 pub fn list(class: Class) -> Text { captions(class, class.entered()) }
+
+// Prints ballots for those who are named, or else for all who haven't left, apart from the absent.
+pub fn ballots(edit class: Class, named: [Name], absent: [Name], per_judge: Int) -> Text {
+  judges = present(class, named, absent)
+  questions = planner.plan(class, judges, per_judge)
+  if questions.is_empty() { fail Refusal.nothing_to_ask }
+
+  var numbers = List<BallotNumber>()
+  for question in questions.sorted_by(question => question.judge) {
+    numbers.push(class.issue(question))
+  }
+
+  slips.sheet(class, judges, numbers)
+}
+
+fn present(class: Class, named: [Name], absent: [Name]) -> List<StudentId> {
+  named_ids = named.map(name => class.student_named(name))
+  absent_ids = absent.map(name => class.student_named(name))
+  var judges = List<StudentId>()
+  for id, student in class.students {
+    is_invited = if named.is_empty() { not student.has_left } else { named_ids.has(id) }
+    if is_invited and not absent_ids.has(id) { judges.push(id) }
+  }
+
+  judges
+}
 
 pub fn select(class: Class) -> Text {
   hanging = selection.select(class)

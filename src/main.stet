@@ -15,16 +15,24 @@ data Options {
 }
 
 type Command =
-  | join(names: Names)                   // add students, or guests who only judge
-  | leave(name: Name)                    // stop printing ballots for someone, until they join again
+  | join(names: Names)  // add students, or guests who only judge
+  | leave(name: Name)  // stop printing ballots for someone, until they join again
   | enter(student: Name, titles: Names)  // enter a student's paintings, and number them
-  | withdraw(painting: Int)              // take a painting out
-  | list                                 // list the paintings
-  | select                               // list the paintings that hang, with no ranks
+  | withdraw(painting: Int)  // take a painting out
+  | list  // list the paintings
+  | ballots(judges: List<Name>, BallotOptions)  // print ballots for everyone, or for these judges
+  | select  // list the paintings that hang, with no ranks
 
+data BallotOptions {
+  each: BallotCount = 3,  // how many ballots each judge gets
+  absent: List<Name>,     // print none for this student
+}
+
+type BallotCount = Int where it >= 1
 type Names = List<Name> where it.size > 0
 
 Options is cli.Cli { folder as "--folder DIR", command as "COMMAND" }
+BallotOptions is cli.Cli { each as "--each N", absent as "--absent NAME" }
 
 fn run(folder: Path, command: Command) -> Text {
   match command {
@@ -38,6 +46,9 @@ fn run(folder: Path, command: Command) -> Text {
     :withdraw(number) =>
       storage.change(folder, (edit class) => commands.withdraw(edit class, number))
     :list => commands.list(storage.load(folder))
+    :ballots(judges, options) => storage.change(folder, (edit class) => {
+      commands.ballots(edit class, judges, options.absent, options.each)
+    })
     :select => commands.select(storage.load(folder))
   }
 }

@@ -81,6 +81,58 @@ test "the selection is listed, unless a painting would be left out for lack of v
   })
 }
 
+test "each student gets a slip, which is the same if it's printed again" with scenarios {
+  with_small_class(() => {
+    expected = """
+      - - - - - - - - - - - - - - - - - - - - - - - - - - - - - -
+
+      For Ann: which should hang? Circle one on each line.
+
+        Ballot 1:      No. 2    or   No. 3
+
+      - - - - - - - - - - - - - - - - - - - - - - - - - - - - - -
+
+      For Bea: which should hang? Circle one on each line.
+
+        Ballot 2:      No. 3    or   No. 1
+
+      - - - - - - - - - - - - - - - - - - - - - - - - - - - - - -
+
+      For Cy: which should hang? Circle one on each line.
+
+        Ballot 3:      No. 1    or   No. 2
+
+      - - - - - - - - - - - - - - - - - - - - - - - - - - - - - -
+
+      """
+    for _ in 0..2 { expect output_of("ballots") == expected }
+  })
+}
+
+fn judges_in(sheet: Str) -> List<Text> {
+  sheet.lines().filter_map(line => Text((try line.strip_prefix("For ")).cut(':').0))
+}
+
+test "ballots go to those who are there" with scenarios {
+  with_small_class(() => {
+    _ = output_of("join Guest")
+    _ = output_of("leave Cy")
+    expect judges_in(output_of("ballots")) == ["Ann", "Bea", "Guest"]
+    expect judges_in(output_of("ballots --absent ann --absent Guest")) == ["Bea"]
+    expect judges_in(output_of("ballots Cy Ann ann")) == ["Ann", "Cy"]
+    expect output_of("ballots Guest --each 2").count("Ballot") == 2
+    expect run_command("ballots --each 0").exit_code == 2
+    expect_error("ballots --absent Anne", 1, "Anne hasn't joined the class")
+
+    _ = output_of("withdraw 3")
+    expect_error(
+      "ballots Ann Bea",
+      1,
+      "these judges have no pair left to compare: enter more paintings, or have a guest join",
+    )
+  })
+}
+
 test "a name or a title is one line, and isn't blank" with scenarios {
   with_small_class(() => {
     expect run_command(each("join", "join ' '", "enter Ann 'a\nb'", "enter Ann")).exit_code == 2
@@ -124,6 +176,7 @@ table Sample | arguments: Str {
   enter      | "enter Ann Reeds Dusk"
   leave      | "leave Cy"
   withdraw   | "withdraw 3"
+  ballots    | "ballots"
   list       | "list"
 }
 
