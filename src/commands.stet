@@ -5,6 +5,22 @@ import ./planner
 import ./selection
 import ./slips
 
+// A returned ballot, as the organizer types it: 17=4 says that No. 4 was circled on ballot 17.
+pub data Choice { ballot: BallotNumber, painting: PaintingNumber }
+
+pub Choice is Shown {
+  fn text(self) -> Text { "{@ballot}={@painting}" }
+}
+
+pub Choice is FromText {
+  misfit = "must be BALLOT=PAINTING, as in 17=4"
+
+  fn read(text: Str) -> Choice? {
+    (ballot, painting) = text.cut('=')
+    Choice { ballot: try ballot.to_int(), painting: try (try painting).to_int() }
+  }
+}
+
 pub fn join(edit class: Class, students: [Name]) -> Text {
   var report = ""
   for name in students {
@@ -61,6 +77,22 @@ fn present(class: Class, named: [Name], absent: [Name]) -> List<StudentId> {
   }
 
   judges
+}
+
+pub fn record(edit class: Class, choices: [Choice]) -> Text {
+  var new_count = 0
+  for choice in choices {
+    if class.record(choice.ballot, choice.painting) { new_count += 1 }
+  }
+
+  repeats = choices.size - new_count
+  note = if repeats > 0 { ", and skipped {repeats} recorded before" } else { "" }
+  "Recorded {new_count.with_noun("choice")}{note}.\n"
+}
+
+pub fn erase(edit class: Class, ballot: BallotNumber) -> Text {
+  class.erase(ballot)
+  "Ballot {ballot} is blank.\n"
 }
 
 pub fn select(class: Class) -> Text {

@@ -21,6 +21,8 @@ type Command =
   | withdraw(painting: Int)  // take a painting out
   | list  // list the paintings
   | ballots(judges: List<Name>, BallotOptions)  // print ballots for everyone, or for these judges
+  | record(choices: Choices)  // add returned ballots, each as BALLOT=PAINTING
+  | erase(ballot: Int)  // take back a choice that was typed wrongly
   | select  // list the paintings that hang, with no ranks
 
 data BallotOptions {
@@ -29,6 +31,7 @@ data BallotOptions {
 }
 
 type BallotCount = Int where it >= 1
+type Choices = List<commands.Choice> where it.size > 0
 type Names = List<Name> where it.size > 0
 
 Options is cli.Cli { folder as "--folder DIR", command as "COMMAND" }
@@ -49,6 +52,8 @@ fn run(folder: Path, command: Command) -> Text {
     :ballots(judges, options) => storage.change(folder, (edit class) => {
       commands.ballots(edit class, judges, options.absent, options.each)
     })
+    :record(choices) => storage.change(folder, (edit class) => commands.record(edit class, choices))
+    :erase(ballot) => storage.change(folder, (edit class) => commands.erase(edit class, ballot))
     :select => commands.select(storage.load(folder))
   }
 }
@@ -62,7 +67,7 @@ fn main() -> u8 {
   folder: Path = if options.folder is some(named) { named.path() } else { "exhibition" }
   output = run(folder, options.command) catch e {
     return match e {
-      Refusal(refusal) => report_error(1, "{refusal}")
+      Refusal(refusal) => report_error(1, "{refusal}; nothing was changed")
       selection.NeedsVotes(shortage) => report_error(1, "{shortage}")
       storage.StorageError(problem) => report_error(2, "{problem}")
       io.Error(problem) => report_error(2, "{problem}")

@@ -33,6 +33,14 @@ fn with_small_class(scene: fn()) {
   })
 }
 
+// Ballot 1 has No. 2 and No. 3, ballot 2 has No. 1 and No. 3, and ballot 3 has come back.
+fn with_ballots(scene: fn()) {
+  with_small_class(() => {
+    for command in ["ballots", "record 3=1"] { _ = output_of(command) }
+    scene()
+  })
+}
+
 test "students join, and their paintings are numbered" with scenarios {
   with_tool(() => {
     expect output_of("join Ann 'Bea Lee' ANN")
@@ -45,7 +53,9 @@ test "students join, and their paintings are numbered" with scenarios {
 }
 
 test "a misspelled name doesn't become a second student" with scenarios {
-  with_small_class(() => expect_error("enter Anne Reeds", 1, "Anne hasn't joined the class"))
+  with_small_class(
+    () => expect_error("enter Anne Reeds", 1, "Anne hasn't joined the class; nothing was changed")
+  )
 }
 
 test "a withdrawn painting's number isn't used again" with scenarios {
@@ -53,7 +63,7 @@ test "a withdrawn painting's number isn't used again" with scenarios {
     expect output_of("withdraw 3") == "Withdrew No. 3: Fog, by Cy\n"
     expect output_of("list") == "No. 1: Heron, by Ann\nNo. 2: Pears, by Bea\n"
     expect output_of("enter Cy Fog") == "Fog is No. 4.\n"
-    expect_error("withdraw 5", 1, "there's no painting No. 5")
+    expect_error("withdraw 5", 1, "there's no painting No. 5; nothing was changed")
   })
 }
 
@@ -122,14 +132,43 @@ test "ballots go to those who are there" with scenarios {
     expect judges_in(output_of("ballots Cy Ann ann")) == ["Ann", "Cy"]
     expect output_of("ballots Guest --each 2").count("Ballot") == 2
     expect run_command("ballots --each 0").exit_code == 2
-    expect_error("ballots --absent Anne", 1, "Anne hasn't joined the class")
+    expect_error("ballots --absent Anne", 1, "Anne hasn't joined the class; nothing was changed")
 
     _ = output_of("withdraw 3")
     expect_error(
       "ballots Ann Bea",
       1,
-      "these judges have no pair left to compare: enter more paintings, or have a guest join",
+      "these judges have no pair left to compare: enter more paintings, or have a guest join; nothing was changed",
     )
+  })
+}
+
+test "a choice is remembered, and counts once" with scenarios {
+  with_ballots(() => {
+    expect output_of("record 1=2 1=2 3=1") == "Recorded 1 choice, and skipped 2 recorded before.\n"
+    expect judges_in(output_of("ballots")) == ["Bea"]
+    expect output_of("record 2=3") == "Recorded 1 choice.\n"
+  })
+}
+
+test "one wrong choice stops the whole batch" with scenarios {
+  with_ballots(() => {
+    expect_error("record 1=2 2=2", 1, "No. 2 isn't on ballot 2; nothing was changed")
+    expect_error("record 1=2 4=1", 1, "there's no ballot 4; nothing was changed")
+    expect run_command("record {each("", "1", "1=", "=2", "1=2=3", "a=b")}").exit_code == 2
+  })
+}
+
+test "a choice changes only if it's erased first" with scenarios {
+  with_ballots(() => {
+    expect_error(
+      "record 3=2",
+      1,
+      "ballot 3 has another choice already, which `exhibit erase 3` removes; nothing was changed",
+    )
+
+    expect output_of("erase 3") == "Ballot 3 is blank.\n"
+    expect output_of("record 3=2") == "Recorded 1 choice.\n"
   })
 }
 
@@ -177,14 +216,17 @@ table Sample | arguments: Str {
   leave      | "leave Cy"
   withdraw   | "withdraw 3"
   ballots    | "ballots"
+  record     | "record 1=2 2=3"
+  contradict | "record 1=3"
+  erase      | "erase 3"
   list       | "list"
 }
 
 test "two commands at once act as if one ran after the other" (first: Sample, second: Sample)
     with scenarios {
-  with_small_class(() => check_concurrent(first.arguments, second.arguments))
+  with_ballots(() => check_concurrent(first.arguments, second.arguments))
 }
 
 test "whatever fails, the class is the old one or the new one" (command: Sample) with scenarios {
-  with_small_class(() => check_all_or_nothing(command.arguments))
+  with_ballots(() => check_all_or_nothing(command.arguments))
 }
