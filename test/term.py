@@ -1,0 +1,103 @@
+#!/usr/bin/env python3
+"""Plays whole terms through the built program, $PROGRAM, and checks the rules on what it prints."""
+import collections
+import os
+import random
+import re
+import subprocess
+
+
+class Term:
+    def __init__(self, folder, student_count):
+        self.folder = folder
+        self.rng = random.Random(folder)
+        self.students = [f"Student {i}" for i in range(student_count)]
+        self.painter, self.merit = {}, {}
+        self.questions, self.answered = {}, set()
+        self.votes, self.losses = collections.Counter(), collections.Counter()
+        self.late = []
+        self.run("join", *self.students)
+
+    def run(self, *arguments, allowed=(0,)):
+        done = subprocess.run(
+            [os.environ["PROGRAM"], "--folder", self.folder, *arguments],
+            capture_output=True, text=True,
+        )
+        assert done.returncode in allowed, (arguments[0], done.returncode, done.stderr)
+        return done
+
+    def enter(self, student, count):
+        titles = [f"Study {len(self.painter) + i}" for i in range(count)]
+        for number in re.findall(r"No\. (\d+)", self.run("enter", student, *titles).stdout):
+            self.painter[int(number)] = student
+            self.merit[int(number)] = self.rng.gauss(0, 1.5)
+
+    def week(self, each):
+        """Prints ballots. One in ten is lost, and one in ten comes back a week late."""
+        returned, self.late = self.late, []
+        for line in self.run("ballots", "--each", str(each)).stdout.splitlines():
+            if heading := re.match(r"For (.*): which", line):
+                judge = heading[1]
+            elif "Ballot" in line:
+                ballot, a, b = map(int, re.findall(r"\d+", line))
+                question = (judge, min(a, b), max(a, b))
+                assert judge not in (self.painter[a], self.painter[b]), line
+                assert question not in self.answered, line
+                assert self.questions.setdefault(ballot, question) == question, line
+                luck = self.rng.random()
+                if luck >= 0.1:
+                    (self.late if luck < 0.2 else returned).append(ballot)
+
+        choices = []
+        for ballot in returned:
+            question = self.questions[ballot]
+            if question not in self.answered:
+                self.answered.add(question)
+                loser, winner = sorted(question[1:], key=lambda n: self.rng.gauss(self.merit[n], 1))
+                self.votes.update([winner, loser])
+                self.losses[loser] += 1
+                choices.append(f"{ballot}={winner}")
+        assert len(set(self.questions.values())) == len(self.questions)
+        self.run("record", *choices)
+        assert self.run("record", *choices).stdout.startswith("Recorded 0 choices")
+
+    def finish(self):
+        lines = self.run("select").stdout.splitlines()[2:]
+        hung = [int(re.match(r"No\. (\d+)", line)[1]) for line in lines]
+        assert len(hung) == 20 and hung == sorted(set(hung)), hung
+        assert lines == [f"No. {n}: Study {n - 1}, by {self.painter[n]}" for n in hung], lines
+        entrants = set(self.painter.values())
+        assert len({self.painter[n] for n in hung}) == min(20, len(entrants)), hung
+        for number in self.painter.keys() - hung:
+            assert self.votes[number] >= 4 and self.losses[number] >= 1, number
+
+
+def ordinary_term():
+    term = Term("ordinary", 14)
+    for week in range(12):
+        for _ in range(6 if week < 9 else 0):
+            term.enter(term.rng.choice(term.students), 1)
+        term.week(3)
+    term.finish()
+
+    # More newcomers than there are places can't all hang, so the selection has to wait for them.
+    term.enter(term.students[0], 21)
+    waiting = term.run("select", allowed=(1,))
+    assert waiting.stdout == "" and "without enough votes" in waiting.stderr
+    for _ in range(5):
+        term.week(3)
+    term.finish()
+
+
+def whole_school():
+    """Far more than a class: 100 students, 1,000 paintings and about 10,000 ballots."""
+    term = Term("school", 100)
+    for student in term.students:
+        term.enter(student, 10)
+    for _ in range(10):
+        term.week(10)
+    term.finish()
+
+
+ordinary_term()
+whole_school()
