@@ -48,12 +48,16 @@ fn fit(painting_count: Size, votes: [Vote]) -> List<F64> {
   var wins = List.filled(painting_count, imagined_wins)
   for vote in votes { wins[vote.winner - 1] += 1.0 }
 
+  // A class that always agrees takes many passes, so each pass visits a repeated vote only once.
+  var counts = Map<Vote, Int>()
+  for vote in votes { counts.increment(vote) }
+
   var strengths = List.filled(painting_count, 1.0)
   loop {
     // Times a painting's strength, this is the number of wins that it's expected to have.
     var exposure = strengths.map(strength => 2.0 * imagined_wins / (strength + 1.0))
-    for vote in votes {
-      share = 1.0 / (strengths[vote.winner - 1] + strengths[vote.loser - 1])
+    for vote, count in counts {
+      share = F64(count) / (strengths[vote.winner - 1] + strengths[vote.loser - 1])
       exposure[vote.winner - 1] += share
       exposure[vote.loser - 1] += share
     }

@@ -99,5 +99,18 @@ def whole_school():
     term.finish()
 
 
+def unanimous_class():
+    """The slowest kind of estimate: everyone judges every pair, and they all agree."""
+    term = Term("unanimous", 40)
+    for student in term.students:
+        term.enter(student, 1)
+    sheet = term.run("ballots", "--each", "1000").stdout
+    ballots = re.findall(r"Ballot (\d+): +No\. (\d+) +or +No\. (\d+)", sheet)
+    assert len(ballots) == 40 * 39 * 38 // 2
+    term.run("record", *(f"{ballot}={max(int(a), int(b))}" for ballot, a, b in ballots))
+    assert re.findall(r"No\. (\d+)", term.run("select").stdout) == list(map(str, range(21, 41)))
+
+
 ordinary_term()
 whole_school()
+unanimous_class()
