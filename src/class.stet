@@ -212,6 +212,15 @@ pub fn Class.votes(self) -> List<Vote> {
       and @is_entered(ballot.question.high)
   })
 
+  // Each vote is some ballot's choice, over the other painting on that ballot.
+  claim every vote in result {
+    any ballot in @ballots {
+      ballot.choice == vote.winner
+        and ballot.question.low == min(vote.winner, vote.loser)
+        and ballot.question.high == max(vote.winner, vote.loser)
+    }
+  }
+
   @ballots.filter_map(ballot => {
     winner = try ballot.choice
     Question { low, high, .. } = ballot.question

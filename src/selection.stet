@@ -29,15 +29,11 @@ pub fn select(class: Class) -> List<PaintingNumber> {
 
   // No painting is left out for lack of votes.
   claim if succeeds {
-    every number in class.entered() {
-      result.has(number)
-        or (class.votes().count(vote => vote.winner == number or vote.loser == number) >= 4
-          and class.votes().any(vote => vote.loser == number))
-    }
+    every number in class.entered() { result.has(number) or had_hearing(class.votes(), number) }
   }
 
   // Once every painting has had its hearing, nothing holds the selection up.
-  claim if class.entered().all(number => is_heard(class.votes(), number)) { succeeds }
+  claim if class.entered().all(number => had_hearing(class.votes(), number)) { succeeds }
 
   votes = class.votes()
   hanging = leaders(class, ratings.estimate(class.paintings.size, votes))
@@ -99,6 +95,11 @@ fn allot(paintings: [Painting], ranked: [PaintingNumber]) -> List<PaintingNumber
   queue
 }
 
+spec fn had_hearing(votes: [Vote], number: PaintingNumber) -> Bool {
+  votes.count(vote => vote.winner == number or vote.loser == number) >= 4
+    and any vote in votes { vote.loser == number }
+}
+
 spec fn is_rising(numbers: [PaintingNumber]) -> Bool {
   every later in 0..numbers.size {
     every i in 0..later { numbers[i] < numbers[later] }
@@ -111,14 +112,12 @@ spec fn is_shared_fairly(
   entered: [PaintingNumber],
   hanging: [PaintingNumber],
 ) -> Bool {
-  if any a in hanging {
+  someone_has_two = any a in hanging {
     any b in hanging { a != b and same_painter(paintings, a, b) }
-  } {
-    every number in entered {
-      any hung in hanging { same_painter(paintings, hung, number) }
-    }
-  } else {
-    true
+  }
+
+  not someone_has_two or every number in entered {
+    any hung in hanging { same_painter(paintings, hung, number) }
   }
 }
 
