@@ -77,7 +77,7 @@ pub Refusal is Shown {
       :unknown_ballot(ballot) => "there's no ballot {ballot}"
       :not_on_ballot(ballot, painting) => "No. {painting} isn't on ballot {ballot}"
       :answered_otherwise(ballot) =>
-        "ballot {ballot} has another choice already, which `exhibit erase {ballot}` removes"
+        "ballot {ballot} has another choice already, so erase that first"
       :nothing_to_ask =>
         "these judges have no pair left to compare: enter more paintings, or have a guest join"
     }

@@ -164,7 +164,7 @@ test "a choice changes only if it's erased first" with scenarios {
     expect_error(
       "record 3=2",
       1,
-      "ballot 3 has another choice already, which `exhibit erase 3` removes; nothing was changed",
+      "ballot 3 has another choice already, so erase that first; nothing was changed",
     )
 
     expect output_of("erase 3") == "Ballot 3 is blank.\n"
