@@ -18,3 +18,17 @@
 5. Twenty paintings hang, or all of them if there are fewer.
 6. Nobody's rank is published.
 7. A choice that has been recorded is never lost or changed, unless the organizer erases it.
+
+## Other rules that a user would notice
+- Names that differ only in case, spacing or how an accent was typed are one student. Two students
+  with one name need an initial.
+- Entering a title that the student has entered already gives its old number, and adds nothing.
+- A withdrawn painting's number isn't used again. Its votes stop counting, for its opponents too.
+- A student who leaves keeps their paintings, their place and their votes. They get ballots only if
+  they're named.
+- Printing ballots again, with nothing changed in between, gives the same slips.
+- A ballot may come back in any week. One that hasn't may be printed again under the same number.
+- Recording the same choice again is skipped. One wrong choice refuses the whole `record` command.
+- A painting without votes is rated as average. An exact tie goes to the one that was entered first.
+- When the selection has to wait, it says how many paintings lack votes, but not which.
+- `select` doesn't close the term, so later votes or entries can change its list.
