@@ -18,13 +18,13 @@ A slip looks like this:
 
     For Bea: which should hang? Circle one on each line.
 
-      Ballot 2:      No. 4    or   No. 1
-      Ballot 3:      No. 2    or   No. 4
+      Ballot 2:      No. 4    or   No. 2
+      Ballot 3:      No. 1    or   No. 4
       Ballot 4:      No. 2    or   No. 1
 
 Type in what comes back as BALLOT=PAINTING, and at term's end ask for the list:
 
-    exhibit record 2=4 3=2 4=1
+    exhibit record 2=4 3=1 4=2
     exhibit select
 
 `select` won't leave a painting out until it has had four votes and lost at least one of them. If
@@ -52,7 +52,8 @@ selection has to wait, 2 for a wrong command line or trouble with the file, and 
   and a saved file is checked against both rules as it's read.
 - There are exactly as many votes as returned ballots on paintings that haven't been withdrawn, and
   each is a ballot's choice.
-- In a loaded class, a ballot's question never changes, and only `erase` undoes a choice.
+- No change to a class alters a ballot's judge or pair, and only `erase` undoes a choice. Getting
+  the class to and from the disk is only tested.
 - A selection has twenty different entered paintings, or all of them if there are fewer, and is in
   the order of their numbers.
 - If anyone has two places, everyone who has a painting entered has one.
