@@ -127,6 +127,8 @@ pub fn Class.withdraw(edit self, number: PaintingNumber) {
 }
 
 pub fn Class.is_entered(self, number: PaintingNumber) -> Bool {
+  claim result == is_in_running(@paintings, number)
+
   1 <= number <= @paintings.size and not @paintings[number - 1].is_withdrawn
 }
 
@@ -206,18 +208,16 @@ spec fn changes_only(number: BallotNumber, was: [Ballot], now: [Ballot]) -> Bool
 // Returns one vote for each ballot that has come back. A withdrawn painting's ballots don't count,
 // since it may have been entered under the wrong name, and then shown to its own painter.
 pub fn Class.votes(self) -> List<Vote> {
-  claim result.size == @ballots.count(ballot => {
-    ballot.choice is not none
-      and @is_entered(ballot.question.low)
-      and @is_entered(ballot.question.high)
-  })
+  // The ballots that count and the votes match one for one, in order.
+  spec counted = @ballots.filter(ballot => counts(@paintings, ballot))
+  claim result.size == counted.size
+    and every i in 0..counted.size { says(counted[i], result[i].winner, result[i].loser) }
 
-  // Each vote is some ballot's choice, over the other painting on that ballot.
-  claim every vote in result {
-    any ballot in @ballots {
-      ballot.choice == vote.winner
-        and ballot.question.low == min(vote.winner, vote.loser)
-        and ballot.question.high == max(vote.winner, vote.loser)
+  // So no painting is credited with a win that it didn't get, or denied one that it did.
+  claim every winner: Int {
+    every loser: Int {
+      result.count(vote => vote.winner == winner and vote.loser == loser)
+        == @ballots.count(ballot => counts(@paintings, ballot) and says(ballot, winner, loser))
     }
   }
 
@@ -227,4 +227,21 @@ pub fn Class.votes(self) -> List<Vote> {
     if not (@is_entered(low) and @is_entered(high)) { return none }
     Vote { winner, loser: if winner == low { high } else { low } }
   })
+}
+
+spec fn counts(paintings: [Painting], ballot: Ballot) -> Bool {
+  ballot.choice is not none
+    and is_in_running(paintings, ballot.question.low)
+    and is_in_running(paintings, ballot.question.high)
+}
+
+spec fn is_in_running(paintings: [Painting], number: PaintingNumber) -> Bool {
+  paintings.get(number - 1) is some(painting) and not painting.is_withdrawn
+}
+
+// Whether the judge chose `winner`, and the ballot's other painting is `loser`.
+spec fn says(ballot: Ballot, winner: PaintingNumber, loser: PaintingNumber) -> Bool {
+  ballot.choice == winner
+    and ballot.question.low == min(winner, loser)
+    and ballot.question.high == max(winner, loser)
 }
