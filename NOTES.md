@@ -20,8 +20,8 @@
 7. A choice that has been recorded is never lost or changed, unless the organizer erases it.
 
 ## Other rules that a user would notice
-- Names that differ only in case, spacing or how an accent was typed are one student. Two students
-  with one name need an initial.
+- Names that differ only in case, spacing, how an accent was typed or characters that can't be seen
+  are one student. Two students with one name need an initial.
 - Entering a title that the student has entered already gives its old number, and adds nothing.
 - A withdrawn painting's number isn't used again. Its votes stop counting, for its opponents too.
 - A student who leaves keeps their paintings, their place and their votes. They get ballots only if

@@ -58,6 +58,14 @@ test "a misspelled name doesn't become a second student" with scenarios {
   )
 }
 
+// A list of names that's pasted from a spreadsheet often begins with a byte-order mark.
+test "a character that can't be seen doesn't make a second student" with scenarios {
+  with_small_class(() => {
+    name = each("\u{feff}Ann", "Ann\u{200b}", "A\u{ad}nn")
+    expect output_of("join {name}") == "{name} is in the class already.\n"
+  })
+}
+
 test "a withdrawn painting's number isn't used again" with scenarios {
   with_small_class(() => {
     expect output_of("withdraw 3") == "Withdrew No. 3: Fog, by Cy\n"

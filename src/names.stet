@@ -11,14 +11,15 @@ fn is_printable(text: Str) -> Bool {
   not unicode.trim(text).is_empty()
 }
 
-// Two spellings are one name if they differ only in case, spacing or how an accent was typed.
-// Otherwise a slip of the keyboard would make one student into two, with a place and a vote each.
+// Two spellings are one name if they differ only in case, spacing, how an accent was typed or
+// characters that can't be seen. Otherwise a slip of the keyboard would make one student into two,
+// with a place and a vote each.
 pub fn is_same(a: Str, b: Str) -> Bool { key(a) == key(b) }
 
 fn key(name: Str) -> Text {
   var letters = ""
   for char in name.chars {
-    if not char.is_space() { letters.push_char(char) }
+    if not (char.is_space() or unicode.is_default_ignorable(char)) { letters.push_char(char) }
   }
 
   unicode.name_key(letters)
@@ -26,5 +27,6 @@ fn key(name: Str) -> Text {
 
 expect is_same("Mary Ann", " mary  ANN ")
 expect is_same("Zo\u{eb}", "Zoe\u{308}")
+expect is_same("Mary Ann", "\u{feff}Mary\u{a0}A\u{200b}nn")
 expect not is_same("Zo\u{eb}", "Zoe")
 expect Name.of(" ") is none and Name.of("Ann\nBea") is none and Name.of("Ann") is not none
