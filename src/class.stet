@@ -41,7 +41,6 @@ pub type Class {
   }
 
   // Nobody has two ballots on one pair, and a ballot holds one choice, so nobody is counted twice.
-  // allow(slow-guard): a term has about a thousand ballots, and only the organizer writes the file.
   claim every later in 0..@ballots.size {
     every earlier in 0..later { @ballots[earlier].question != @ballots[later].question }
   }
@@ -60,6 +59,45 @@ spec fn keeps_choices(was: [Ballot], now: [Ballot]) -> Bool {
 }
 
 pub Class is Json { is_saved = true }
+
+// What a file holds, before it has been checked against the rules.
+pub data SavedClass {
+  students: List<Student> = [],
+  paintings: List<Painting> = [],
+  ballots: List<Ballot> = [],
+}
+
+pub Class is StandIn {
+  rejection = "has a painting or a ballot that the rules don't allow"
+
+  fn stand_in(self) -> SavedClass {
+    SavedClass { students: @students, paintings: @paintings, ballots: @ballots }
+  }
+
+  fn from_stand_in(take saved: SavedClass) -> Class? {
+    SavedClass { students, paintings, ballots } = take saved
+    is_valid = are_distinct(ballots.map(ballot => ballot.question))
+      and paintings.all(painting => 0 <= painting.painter < students.size)
+      and ballots.all(ballot => {
+        Question { low, high, judge } = ballot.question
+        0 <= judge < students.size
+          and high <= paintings.size
+          and paintings[low - 1].painter != judge
+          and paintings[high - 1].painter != judge
+      })
+
+    if is_valid { Class { students, paintings, ballots } } else { none }
+  }
+}
+
+fn are_distinct<T: Key + Copy>(items: [T]) -> Bool {
+  claim result == items.all_distinct(item => item)
+
+  Set.of(items).size == items.size
+}
+
+// Checking a file never refuses or alters a class that the program saved.
+pub proof fn reads_back(class: Class) { claim Class.from_stand_in(class.stand_in()) == class }
 
 pub type Refusal =
   | unknown_student(Text)

@@ -52,6 +52,24 @@ test "a mistyped choice is refused" {
   expect class.erase(each(0, 2)) fails :unknown_ballot(_)
 }
 
+test "a file from the first release is read, and is written back the same" {
+  var class = small_class()
+  _ = class.record(class.issue(Question.of(bea, 1, 2)), 2)
+  _ = class.issue(Question.of(cy, 1, 3))
+  class.leave("Cy")
+  class.withdraw(3)
+  saved = `{"students":[{"name":"Ann","has_left":false},{"name":"Bea","has_left":false},`
+    + `{"name":"Cy","has_left":true}],`
+    + `"paintings":[{"painter":0,"title":"Heron","is_withdrawn":false},`
+    + `{"painter":0,"title":"Reeds","is_withdrawn":false},`
+    + `{"painter":1,"title":"Pears","is_withdrawn":true}],`
+    + `"ballots":[{"question":{"low":1,"high":2,"judge":1},"choice":2},`
+    + `{"question":{"low":1,"high":3,"judge":2}}]}`
+
+  expect json.decode_saved<Class>(saved) == class
+  expect json.encode(class) == saved
+}
+
 test "a file that was edited to break a rule isn't read" {
   var class = small_class()
   _ = class.record(class.issue(Question.of(cy, 1, 2)), 1)
