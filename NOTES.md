@@ -18,10 +18,12 @@
 5. Twenty paintings hang, or all of them if there are fewer.
 6. Nobody's rank is published.
 7. A choice that has been recorded is never lost or changed, unless the organizer erases it.
+8. One name is one student.
 
 ## Other rules that a user would notice
 - Names that differ only in case, spacing, how an accent was typed or characters that can't be seen
   are one student. Two students with one name need an initial.
+- A class.json that breaks rule 1, 2 or 8 is refused by every command, until it's mended by hand.
 - Entering a title that the student has entered already gives its old number, and adds nothing.
 - A withdrawn painting's number isn't used again. Its votes stop counting, for its opponents too.
 - A student who leaves keeps their paintings, their place and their votes. They get ballots only if

@@ -34,6 +34,9 @@ pub type Class {
     0 <= ballot.question.judge < @students.size and ballot.question.high <= @paintings.size
   }
 
+  // One name is one student. The other rules know a student only by their position.
+  claim @students.all_distinct(student => names.key(student.name))
+
   // Nobody judges their own painting.
   claim every ballot in @ballots {
     @paintings[ballot.question.low - 1].painter != ballot.question.judge
@@ -48,6 +51,21 @@ pub type Class {
   // A ballot's number always means the same question, and only `erase` undoes a choice.
   claim every method { keeps_questions(old @ballots, @ballots) }
   claim every method except [erase] { keeps_choices(old @ballots, @ballots) }
+
+// The same two rules as a student would put them: by name, and not by position.
+pub proof fn judging_is_fair_by_name(class: Class) {
+  claim every ballot in class.ballots {
+    every number in [ballot.question.low, ballot.question.high] {
+      names.key(class.students[ballot.question.judge].name)
+        != names.key(class.students[class.paintings[number - 1].painter].name)
+    }
+  }
+
+  claim class.ballots.all_distinct(ballot => {
+    Question { low, high, judge } = ballot.question
+    (names.key(class.students[judge].name), low, high)
+  })
+}
 
 spec fn keeps_questions(was: [Ballot], now: [Ballot]) -> Bool {
   was.size <= now.size and every i in 0..was.size { now[i].question == was[i].question }
@@ -68,7 +86,7 @@ pub data SavedClass {
 }
 
 pub Class is StandIn {
-  rejection = "has a painting or a ballot that the rules don't allow"
+  rejection = "has the same name twice, or a painting or a ballot that the rules don't allow"
 
   fn stand_in(self) -> SavedClass {
     SavedClass { students: @students, paintings: @paintings, ballots: @ballots }
@@ -76,7 +94,8 @@ pub Class is StandIn {
 
   fn from_stand_in(take saved: SavedClass) -> Class? {
     SavedClass { students, paintings, ballots } = take saved
-    is_valid = are_distinct(ballots.map(ballot => ballot.question))
+    is_valid = are_distinct(students.map(student => names.key(student.name)))
+      and are_distinct(ballots.map(ballot => ballot.question))
       and paintings.all(painting => 0 <= painting.painter < students.size)
       and ballots.all(ballot => {
         Question { low, high, judge } = ballot.question
@@ -129,6 +148,13 @@ fn Class.find_student(self, name: Str) -> StudentId? {
 }
 
 pub fn Class.student_named(self, name: Str) -> StudentId {
+  claim succeeds == any student in @students { names.key(student.name) == names.key(name) }
+  claim if succeeds {
+    0 <= result < @students.size and every id, student in @students {
+      (names.key(student.name) == names.key(name)) == (id == result)
+    }
+  }
+
   @find_student(name) else fail Refusal.unknown_student(name)
 }
 

@@ -209,6 +209,24 @@ test "a damaged file is reported and kept" with scenarios {
   })
 }
 
+test "a file that has one student twice is refused, or she'd judge her own paintings"
+    with scenarios {
+  with_tool(() => {
+    for command in ["join Ann Bea Cy", "enter Ann a b", "enter Bea c"] { _ = output_of(command) }
+    saved = read_file(saved_file) else panic("the class was saved")
+    write_file(saved_file, saved.replace("Cy", each("Ann", "ann", " A nn", "Ann\u{200b}")))
+    expect_error(
+      each("ballots", "select"),
+      2,
+      "class.json is damaged, and was left as it is: has the same name twice, or a painting or a "
+        + "ballot that the rules don't allow",
+    )
+
+    write_file(saved_file, saved.replace("Cy", "Ann B."))
+    expect judges_in(output_of("ballots")) == ["Bea", "Ann B."]
+  })
+}
+
 test "lost output is reported" with scenarios {
   with_small_class(() => {
     process = start_command("list")

@@ -16,7 +16,10 @@ fn is_printable(text: Str) -> Bool {
 // with a place and a vote each.
 pub fn is_same(a: Str, b: Str) -> Bool { key(a) == key(b) }
 
-fn key(name: Str) -> Text {
+pub fn key(name: Str) -> Text {
+  claim never panics
+  claim terminates
+
   var letters = ""
   for char in name.chars {
     if not (char.is_space() or unicode.is_default_ignorable(char)) { letters.push_char(char) }
