@@ -52,6 +52,14 @@ pub type Class {
   claim every method { keeps_questions(old @ballots, @ballots) }
   claim every method except [erase] { keeps_choices(old @ballots, @ballots) }
 
+  // A position always means the same student, and a number the same painting by the same painter.
+  claim every method { keeps_names(old @students, @students) }
+  claim every method { keeps_paintings(old @paintings, @paintings) }
+
+  // Only `withdraw` takes a painting out, and only `enter` puts one in.
+  claim every method except [withdraw] { keeps_entries(old @paintings, @paintings) }
+  claim every method except [enter] { @paintings.size == old @paintings.size }
+
 // The same two rules as a student would put them: by name, and not by position.
 pub proof fn judging_is_fair_by_name(class: Class) {
   claim every ballot in class.ballots {
@@ -74,6 +82,20 @@ spec fn keeps_questions(was: [Ballot], now: [Ballot]) -> Bool {
 spec fn keeps_choices(was: [Ballot], now: [Ballot]) -> Bool {
   was.size <= now.size
     and every i in 0..was.size { was[i].choice is none or now[i].choice == was[i].choice }
+}
+
+spec fn keeps_names(was: [Student], now: [Student]) -> Bool {
+  was.size <= now.size and every i in 0..was.size { now[i].name == was[i].name }
+}
+
+spec fn keeps_paintings(was: [Painting], now: [Painting]) -> Bool {
+  was.size <= now.size and every i in 0..was.size {
+    now[i].painter == was[i].painter and now[i].title == was[i].title
+  }
+}
+
+spec fn keeps_entries(was: [Painting], now: [Painting]) -> Bool {
+  was.size <= now.size and every i in 0..was.size { now[i].is_withdrawn == was[i].is_withdrawn }
 }
 
 pub Class is Json { is_saved = true }
@@ -173,6 +195,18 @@ pub fn Class.leave(edit self, name: Str) {
 
 // Returns the painting's number, and whether it's new. Entering it again changes nothing.
 pub fn Class.enter(edit self, student: Str, title: Name) -> (PaintingNumber, Bool) {
+  claim succeeds == any known in @students { names.key(known.name) == names.key(student) }
+  claim if fails { identical(self, old self) }
+
+  // The number is that of an entered painting with this title, by the student with this name.
+  claim if succeeds {
+    @is_entered(result.0)
+      and names.key(@paintings[result.0 - 1].title) == names.key(title)
+      and names.key(@students[@paintings[result.0 - 1].painter].name) == names.key(student)
+  }
+
+  claim if succeeds { @paintings.size == old @paintings.size + Int(result.1) }
+
   painter = @student_named(student)
   earlier = @paintings.find_where(painting => {
     painting.painter == painter
@@ -186,6 +220,11 @@ pub fn Class.enter(edit self, student: Str, title: Name) -> (PaintingNumber, Boo
 }
 
 pub fn Class.withdraw(edit self, number: PaintingNumber) {
+  claim succeeds == (1 <= number <= @paintings.size)
+  claim every index, painting in old @paintings {
+    @paintings[index].is_withdrawn == (painting.is_withdrawn or index + 1 == number)
+  }
+
   if not (1 <= number <= @paintings.size) { fail Refusal.unknown_painting(number) }
   @paintings[number - 1].is_withdrawn = true
 }
