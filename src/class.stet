@@ -75,26 +75,26 @@ pub proof fn judging_is_fair_by_name(class: Class) {
   })
 }
 
-spec fn keeps_questions(was: [Ballot], now: [Ballot]) -> Bool {
+pub spec fn keeps_questions(was: [Ballot], now: [Ballot]) -> Bool {
   was.size <= now.size and every i in 0..was.size { now[i].question == was[i].question }
 }
 
-spec fn keeps_choices(was: [Ballot], now: [Ballot]) -> Bool {
+pub spec fn keeps_choices(was: [Ballot], now: [Ballot]) -> Bool {
   was.size <= now.size
     and every i in 0..was.size { was[i].choice is none or now[i].choice == was[i].choice }
 }
 
-spec fn keeps_names(was: [Student], now: [Student]) -> Bool {
+pub spec fn keeps_names(was: [Student], now: [Student]) -> Bool {
   was.size <= now.size and every i in 0..was.size { now[i].name == was[i].name }
 }
 
-spec fn keeps_paintings(was: [Painting], now: [Painting]) -> Bool {
+pub spec fn keeps_paintings(was: [Painting], now: [Painting]) -> Bool {
   was.size <= now.size and every i in 0..was.size {
     now[i].painter == was[i].painter and now[i].title == was[i].title
   }
 }
 
-spec fn keeps_entries(was: [Painting], now: [Painting]) -> Bool {
+pub spec fn keeps_entries(was: [Painting], now: [Painting]) -> Bool {
   was.size <= now.size and every i in 0..was.size { now[i].is_withdrawn == was[i].is_withdrawn }
 }
 

@@ -1,5 +1,5 @@
 // What each command does to a class, and the text that it prints. Nothing here uses a port.
-import ./class { BallotNumber, Class, PaintingNumber, Refusal, StudentId }
+import ./class { Ballot, BallotNumber, Class, PaintingNumber, Refusal, StudentId }
 import ./names { Name }
 import ./planner
 import ./selection
@@ -55,6 +55,16 @@ pub fn list(class: Class) -> Text { captions(class, class.entered()) }
 
 // Prints ballots for those who are named, or else for all who haven't left, apart from the absent.
 pub fn ballots(edit class: Class, named: [Name], absent: [Name], per_judge: Int) -> Text {
+  // Printing only adds blank ballots.
+  claim class.students == old class.students and class.paintings == old class.paintings
+  claim old class.ballots.size <= class.ballots.size and every index, ballot in class.ballots {
+    if index < old class.ballots.size {
+      ballot == (old class.ballots)[index]
+    } else {
+      ballot.choice is none
+    }
+  }
+
   judges = present(class, named, absent)
   questions = planner.plan(class, judges, per_judge)
   if questions.is_empty() { fail Refusal.nothing_to_ask }
@@ -80,14 +90,32 @@ fn present(class: Class, named: [Name], absent: [Name]) -> List<StudentId> {
 }
 
 pub fn record(edit class: Class, choices: [Choice]) -> Text {
+  claim class.students == old class.students and class.paintings == old class.paintings
+  claim if succeeds { adds_choices(old class.ballots, class.ballots, choices) }
+
   var new_count = 0
-  for choice in choices {
+  for at, choice in choices {
+    invariant adds_choices(old class.ballots, class.ballots, choices[..at])
+
     if class.record(choice.ballot, choice.painting) { new_count += 1 }
   }
 
   repeats = choices.size - new_count
   note = if repeats > 0 { ", and skipped {repeats} recorded before" } else { "" }
   "Recorded {new_count.with_noun("choice")}{note}.\n"
+}
+
+// Each of these choices is on its ballot, and no other choice was added, changed or lost.
+pub spec fn adds_choices(was: [Ballot], now: [Ballot], choices: [Choice]) -> Bool {
+  was.size == now.size
+    and (every typed in choices {
+      now.get(typed.ballot - 1) is some(ballot) and ballot.choice == typed.painting
+    })
+    and every index, ballot in was {
+      now[index].question == ballot.question
+        and (now[index].choice == ballot.choice
+          or (ballot.choice is none and any typed in choices { typed.ballot == index + 1 }))
+    }
 }
 
 pub fn erase(edit class: Class, ballot: BallotNumber) -> Text {

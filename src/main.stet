@@ -2,7 +2,7 @@
 import cli
 import io
 import system
-import ./class { Refusal }
+import ./class { Class, Refusal, keeps_names, keeps_paintings, keeps_questions }
 import ./commands
 import ./names { Name }
 import ./selection
@@ -37,7 +37,21 @@ type Names = List<Name> where it.size > 0
 Options is cli.Cli { folder as "--folder DIR", command as "COMMAND" }
 BallotOptions is cli.Cli { each as "--each N", absent as "--absent NAME" }
 
+// So the claims on `run` cover all that's saved.
+claim never uses files except [run]
+
 fn run(folder: Path, command: Command) -> Text {
+  // Whatever a command does, the class that it saves follows from the one that it read. Only a new
+  // class is saved without reading one.
+  claim never uses files except [storage.load, storage.start, storage.change]
+  claim before storage.encode(now) {
+    (last storage.decode returned was and may_follow(command, was, now))
+      or (storage.decode never called and now == Class.new())
+  }
+
+  // Only `list` and `select` may succeed without saving.
+  claim if succeeds and command is not (:list | :select) { storage.encode called }
+
   match command {
     :join(students) => {
       storage.start(folder)
@@ -55,6 +69,36 @@ fn run(folder: Path, command: Command) -> Text {
     :record(choices) => storage.change(folder, (edit class) => commands.record(edit class, choices))
     :erase(ballot) => storage.change(folder, (edit class) => commands.erase(edit class, ballot))
     :select => commands.select(storage.load(folder))
+  }
+}
+
+spec fn may_follow(command: Command, was: Class, now: Class) -> Bool {
+  keeps_names(was.students, now.students)
+    and keeps_paintings(was.paintings, now.paintings)
+    and keeps_questions(was.ballots, now.ballots)
+    and (command is :enter(_, _) or now.paintings.size == was.paintings.size)
+    and withdraws_as_told(command, was, now)
+    and records_as_told(command, was, now)
+}
+
+spec fn withdraws_as_told(command: Command, was: Class, now: Class) -> Bool {
+  every index, painting in now.paintings {
+    was_withdrawn = was.paintings.get(index) is some(earlier) and earlier.is_withdrawn
+    is_named = command is :withdraw(number) and number == index + 1
+    painting.is_withdrawn == (was_withdrawn or is_named)
+  }
+}
+
+// A choice comes only from `record`, just as it was typed, and goes only by `erase`.
+spec fn records_as_told(command: Command, was: Class, now: Class) -> Bool {
+  if command is :record(choices) {
+    return commands.adds_choices(was.ballots, now.ballots, choices)
+  }
+
+  every index, ballot in now.ballots {
+    is_erased = command is :erase(number) and number == index + 1
+    ballot.choice
+      == if is_erased or index >= was.ballots.size { none } else { was.ballots[index].choice }
   }
 }
 
