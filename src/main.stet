@@ -6,6 +6,7 @@ import ./class { Class, Refusal, keeps_names, keeps_paintings, keeps_questions }
 import ./commands
 import ./names { Name }
 import ./selection
+import ./slips
 import ./storage
 
 // Chooses the paintings for a class exhibition, from a few two-way choices each week.
@@ -51,6 +52,13 @@ fn run(folder: Path, command: Command) -> Text {
 
   // Only `list` and `select` may succeed without saving.
   claim if succeeds and command is not (:list | :select) { storage.encode called }
+
+  // The slips show the class that was saved.
+  claim if succeeds and command is :ballots(_, _) {
+    last storage.encode(saved) returned _
+      and last slips.sheet(_, judges, numbers) returned _
+      and result == slips.sheet_for(saved, judges, numbers)
+  }
 
   match command {
     :join(students) => {
@@ -107,6 +115,9 @@ fn report_error(exit_code: u8, message: Str) -> u8 {
 }
 
 fn main() -> u8 {
+  // What `run` returns is printed as it is.
+  claim before io.write_stdout(printed) { last run returned output and printed == output }
+
   options = cli.read<Options>("exhibit") catch e { return cli.report(e) }
   folder: Path = if options.folder is some(named) { named.path() } else { "exhibition" }
   output = run(folder, options.command) catch e {
