@@ -51,7 +51,11 @@ pub fn withdraw(edit class: Class, number: PaintingNumber) -> Text {
   "Withdrew {caption(class, number)}"
 }
 
-pub fn list(class: Class) -> Text { captions(class, class.entered()) }
+pub fn list(class: Class) -> Text {
+  claim result == captions_for(class, class.entered())
+
+  captions(class, class.entered())
+}
 
 // Prints ballots for those who are named, or else for all who haven't left, apart from the absent.
 pub fn ballots(edit class: Class, named: [Name], absent: [Name], per_judge: Int) -> Text {
@@ -124,16 +128,39 @@ pub fn erase(edit class: Class, ballot: BallotNumber) -> Text {
 }
 
 pub fn select(class: Class) -> Text {
+  // It says which paintings hang, and nothing else that the votes decide.
+  claim succeeds == (selection.select(class) succeeds)
+  claim if succeeds {
+    hung = selection.select(class)
+    result
+      == "The exhibition: {hung.size.with_noun("painting")}, ".bytes
+        + "in the order they were entered\n\n".bytes
+        + captions_for(class, hung)
+  }
+
   hanging = selection.select(class)
   heading = "The exhibition: {hanging.size.with_noun("painting")}, in the order they were entered"
   "{heading}\n\n{captions(class, hanging)}"
 }
 
 fn captions(class: Class, numbers: [PaintingNumber]) -> Text {
-  numbers.map(number => caption(class, number)).join("")
+  claim result == captions_for(class, numbers)
+
+  var text = ""
+  for number in numbers { text.add(caption(class, number)) }
+  text
 }
 
 fn caption(class: Class, number: PaintingNumber) -> Text {
   painting = class.paintings[number - 1]
   "No. {number}: {painting.title}, by {class.students[painting.painter].name}\n"
+}
+
+spec fn captions_for(class: Class, numbers: [PaintingNumber]) -> [u8] {
+  numbers.flat_map(number => caption_for(class, number))
+}
+
+spec fn caption_for(class: Class, number: PaintingNumber) -> [u8] {
+  painting = class.paintings.get(number - 1) else return []
+  "No. {number}: {painting.title}, by {class.students[painting.painter].name}\n".bytes
 }

@@ -60,6 +60,10 @@ fn run(folder: Path, command: Command) -> Text {
       and result == slips.sheet_for(saved, judges, numbers)
   }
 
+  claim if succeeds and command is :select {
+    last storage.decode returned saved and result == commands.select(saved)
+  }
+
   match command {
     :join(students) => {
       storage.start(folder)
@@ -115,7 +119,8 @@ fn report_error(exit_code: u8, message: Str) -> u8 {
 }
 
 fn main() -> u8 {
-  // What `run` returns is printed as it is.
+  // What `run` returns is printed as it is. Only the help is printed besides.
+  claim never uses Stdout except [io.write_stdout, cli.read, cli.report]
   claim before io.write_stdout(printed) { last run returned output and printed == output }
 
   options = cli.read<Options>("exhibit") catch e { return cli.report(e) }
