@@ -342,6 +342,15 @@ spec fn is_in_running(paintings: [Painting], number: PaintingNumber) -> Bool {
   paintings.get(number - 1) is some(painting) and not painting.is_withdrawn
 }
 
+// Whether an answer to this question is allowed, and would be a new vote.
+pub spec fn is_open(class: Class, question: Question) -> Bool {
+  (every number in [question.low, question.high] {
+    class.paintings.get(number - 1) is some(painting)
+      and not painting.is_withdrawn
+      and painting.painter != question.judge
+  }) and every ballot in class.ballots { ballot.question != question or ballot.choice is none }
+}
+
 // Whether the judge chose `winner`, and the ballot's other painting is `loser`.
 spec fn says(ballot: Ballot, winner: PaintingNumber, loser: PaintingNumber) -> Bool {
   ballot.choice == winner

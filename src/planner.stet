@@ -1,8 +1,10 @@
 // Chooses the next questions. Each is about the painting that most needs a vote, and pairs it with
 // the one that will tell us most. The plan depends only on the votes so far, so until more are
 // recorded, planning again gives the same questions.
+part proofs/planner
+
 import random
-import ./class { Class, PaintingNumber, Question, StudentId }
+import ./class { Ballot, Class, PaintingNumber, Question, StudentId, is_open }
 import ./ratings { Rating }
 import ./selection
 
@@ -35,8 +37,24 @@ const votes_for_unbeaten = 2
 
 // Returns `per_judge` questions for each judge, or as many as they haven't yet answered.
 pub fn plan(class: Class, judges: [StudentId], per_judge: Int) -> List<Question> {
+  claim every question in result { judges.has(question.judge) and is_open(class, question) }
+  claim result.all_distinct(question => question)
+
+  // A judge who has a pair left is asked something.
+  claim every left: Question {
+    if per_judge >= 1 and judges.has(left.judge) and is_open(class, left) {
+      any question in result { question.judge == left.judge }
+    }
+  }
+
   var round = Round { prospects: prospects(class), asked: Set(), meetings: Map() }
-  for ballot in class.ballots {
+  spec listed = round.prospects
+  for at, ballot in class.ballots {
+    invariant identical(round.prospects, listed)
+    invariant every question: Question {
+      round.asked.has(question) == is_answered(class.ballots[..at], question)
+    }
+
     if ballot.choice is not none { round.note(ballot.question) }
   }
 
@@ -47,9 +65,22 @@ pub fn plan(class: Class, judges: [StudentId], per_judge: Int) -> List<Question>
 
   // Judges take turns, so that a newcomer's votes come from different people.
   var questions = List<Question>()
-  for _ in 0..per_judge {
+  for turn in 0..per_judge {
+    invariant is_sound(class, judges, round, questions)
+    invariant every judge in waiting { judges.has(judge) }
+    invariant every judge in judges {
+      (turn == 0 and waiting.has(judge)) or is_served(class, questions, judge)
+    }
+
     if waiting.is_empty() { break }
-    for judge in replace(edit waiting, []) {
+    in_turn = replace(edit waiting, [])
+    for at, judge in in_turn {
+      invariant is_sound(class, judges, round, questions)
+      invariant every other in waiting { judges.has(other) }
+      invariant every other in judges {
+        in_turn[at..].has(other) or is_served(class, questions, other)
+      }
+
       question = round.ask(judge) else continue
       questions.push(question)
       waiting.push(judge)
@@ -60,10 +91,13 @@ pub fn plan(class: Class, judges: [StudentId], per_judge: Int) -> List<Question>
 }
 
 fn prospects(class: Class) -> List<Prospect> {
+  claim are_entries(class, result)
+
   votes = class.votes()
   rated = ratings.estimate(class.paintings.size, votes)
   hanging = selection.leaders(class, rated)
-  all = class.entered().map(number => {
+  entered = class.entered()
+  all = entered.map(number => {
     painter = class.paintings[number - 1].painter
     hangs = hanging.has(number)
     shortfall = max(selection.min_votes - selection.vote_count(votes, number), 0)
@@ -78,16 +112,23 @@ fn prospects(class: Class) -> List<Prospect> {
     }
   })
 
-  all.map(prospect => {
-    var doubt = least_doubt
-    for other in all {
-      if are_rivals(prospect, other) {
-        doubt = max(doubt, ratings.chance_of_wrong_order(prospect.rating, other.rating))
-      }
-    }
+  prove all.size == entered.size and every i in 0..all.size {
+    all[i].number == entered[i] and all[i].painter == class.paintings[entered[i] - 1].painter
+  }
 
-    Prospect { ..prospect, doubt }
-  })
+  prove are_entries(class, all)
+  all.map(prospect => Prospect { ..prospect, doubt: doubt_about(prospect, all) })
+}
+
+fn doubt_about(prospect: Prospect, all: [Prospect]) -> F64 {
+  var doubt = least_doubt
+  for other in all {
+    if are_rivals(prospect, other) {
+      doubt = max(doubt, ratings.chance_of_wrong_order(prospect.rating, other.rating))
+    }
+  }
+
+  doubt
 }
 
 // Whether one of these could take the other's place. There's more than one cutoff, since a
@@ -110,6 +151,20 @@ fn Prospect.worth(self) -> F64 {
 
 // Plans this judge's next question, or returns none if they have had every pair.
 fn Round.ask(edit self, judge: StudentId) -> Question? {
+  proved require are_numbered(@prospects)
+  claim @prospects.size == old @prospects.size and every i, was in old @prospects {
+    @prospects[i].number == was.number and @prospects[i].painter == was.painter
+  }
+
+  claim every question: Question {
+    @asked.has(question) == ((old @asked).has(question) or result == question)
+  }
+
+  claim if result is some(question) { question.judge == judge and may_ask(old self, question) }
+  claim if result is none {
+    every question: Question { question.judge != judge or not may_ask(old self, question) }
+  }
+
   (subject, partner) = try @best_pair(judge)
   question = Question.of(judge, @prospects[subject].number, @prospects[partner].number)
   @note(question)
@@ -134,6 +189,40 @@ fn Round.note(edit self, question: Question) {
 // Returns two positions in `prospects`. Where there's a choice, a judge sees a painting only once
 // in a round, unless it still needs a hearing.
 fn Round.best_pair(self, judge: StudentId) -> (Int, Int)? {
+  proved require are_numbered(@prospects)
+  claim if result is some((subject, partner)) { may_pair(self, judge, subject, partner) }
+  claim if result is none {
+    every a in 0..@prospects.size {
+      every b in 0..@prospects.size { not may_pair(self, judge, a, b) }
+    }
+  }
+
+  candidates = @candidates(judge)
+  for at, subject in candidates {
+    invariant every a in candidates[..at] {
+      every b in candidates { not may_pair(self, judge, a, b) }
+    }
+
+    partners = candidates.filter(index => @is_new_pair(judge, subject, index))
+    prove every index in candidates { partners.has(index) == may_pair(self, judge, subject, index) }
+    prove every index in partners { may_pair(self, judge, subject, index) }
+    partner = partners.min_by(index => {
+      other = @prospects[index]
+      (@shown.has((judge, other.number)), -@pair_worth(@prospects[subject], other))
+    }) else continue
+
+    return (subject, partner)
+  }
+
+  none
+}
+
+// Returns the positions of the paintings that this judge may see, the most pressing first.
+fn Round.candidates(self, judge: StudentId) -> List<Int> {
+  claim every index: Int {
+    result.has(index) == (0 <= index < @prospects.size and @prospects[index].painter != judge)
+  }
+
   var candidates = List<Int>()
   for index, prospect in @prospects {
     if prospect.painter != judge { candidates.push(index) }
@@ -144,21 +233,11 @@ fn Round.best_pair(self, judge: StudentId) -> (Int, Int)? {
     (prospect.votes_wanted == 0, @shown.has((judge, prospect.number)), -prospect.worth())
   })
 
-  for subject in candidates {
-    number = @prospects[subject].number
-    partners = candidates.filter(index => {
-      index != subject and not @asked.has(Question.of(judge, number, @prospects[index].number))
-    })
+  candidates
+}
 
-    partner = partners.min_by(index => {
-      other = @prospects[index]
-      (@shown.has((judge, other.number)), -@pair_worth(@prospects[subject], other))
-    }) else continue
-
-    return (subject, partner)
-  }
-
-  none
+fn Round.is_new_pair(self, judge: StudentId, a: Int, b: Int) -> Bool {
+  a != b and not @asked.has(Question.of(judge, @prospects[a].number, @prospects[b].number))
 }
 
 // An even match tells us most. A close call is best settled face to face, and otherwise a pair that

@@ -1,0 +1,58 @@
+// Terms that only the planner's own proofs use.
+part of planner
+
+spec fn are_numbered(prospects: [Prospect]) -> Bool {
+  prospects.all_distinct(prospect => prospect.number)
+    and every prospect in prospects { prospect.number >= 1 }
+}
+
+// Whether these are the entered paintings, once each and with their painters.
+spec fn are_entries(class: Class, prospects: [Prospect]) -> Bool {
+  are_numbered(prospects)
+    and (every prospect in prospects {
+      class.is_entered(prospect.number)
+        and class.paintings[prospect.number - 1].painter == prospect.painter
+    })
+    and every index, painting in class.paintings {
+      painting.is_withdrawn or any prospect in prospects { prospect.number == index + 1 }
+    }
+}
+
+// What holds between one question and the next.
+spec fn is_sound(class: Class, judges: [StudentId], round: Round, planned: [Question]) -> Bool {
+  are_entries(class, round.prospects)
+    and planned.all_distinct(question => question)
+    and (every question in planned { judges.has(question.judge) and is_open(class, question) })
+    and every question: Question {
+      round.asked.has(question) == (planned.has(question) or is_answered(class.ballots, question))
+    }
+}
+
+spec fn is_answered(ballots: [Ballot], question: Question) -> Bool {
+  any ballot in ballots { ballot.question == question and ballot.choice is not none }
+}
+
+spec fn is_served(class: Class, planned: [Question], judge: StudentId) -> Bool {
+  (any question in planned { question.judge == judge })
+    or every left: Question { left.judge != judge or not is_open(class, left) }
+}
+
+spec fn may_ask(round: Round, question: Question) -> Bool {
+  not round.asked.has(question)
+    and (any prospect in round.prospects {
+      prospect.number == question.low and prospect.painter != question.judge
+    })
+    and any prospect in round.prospects {
+      prospect.number == question.high and prospect.painter != question.judge
+    }
+}
+
+spec fn may_pair(round: Round, judge: StudentId, i: Int, j: Int) -> Bool {
+  a = round.prospects.get(i) else return false
+  b = round.prospects.get(j) else return false
+  i != j and a.painter != judge and b.painter != judge and every question in round.asked {
+    not (question.judge == judge
+      and question.low == min(a.number, b.number)
+      and question.high == max(a.number, b.number))
+  }
+}
