@@ -4,9 +4,9 @@
 part proofs/planner
 
 import random
-import ./class { Ballot, Class, PaintingNumber, Question, StudentId, is_open }
+import ./class { Ballot, Class, PaintingNumber, Question, StudentId, Vote, is_open }
 import ./ratings { Rating }
-import ./selection
+import ./selection { had_hearing }
 
 // A painting that's in the running.
 type Prospect {
@@ -47,6 +47,19 @@ pub fn plan(class: Class, judges: [StudentId], per_judge: Int) -> List<Question>
     }
   }
 
+  // No round is wasted while the selection waits. It asks about a painting that hasn't had its
+  // hearing, unless these judges have no pair left with the ones that it waits for.
+  spec votes = class.votes()
+  spec hanging = selection.leaders(class, ratings.estimate(class.paintings.size, votes))
+  claim every left: Question {
+    if per_judge >= 1
+        and judges.has(left.judge)
+        and is_open(class, left)
+        and is_awaited(votes, hanging, left) {
+      asks_about_unheard(votes, result)
+    }
+  }
+
   var round = Round { prospects: prospects(class), asked: Set(), meetings: Map() }
   spec listed = round.prospects
   for at, ballot in class.ballots {
@@ -67,6 +80,12 @@ pub fn plan(class: Class, judges: [StudentId], per_judge: Int) -> List<Question>
   var questions = List<Question>()
   for turn in 0..per_judge {
     invariant is_sound(class, judges, round, questions)
+    invariant asks_about_unheard(votes, questions)
+      or wants_hearings(votes, hanging, round.prospects)
+    invariant asks_about_unheard(votes, questions) or every judge in judges {
+      (turn == 0 and waiting.has(judge)) or cannot_help(class, votes, hanging, judge)
+    }
+
     invariant every judge in waiting { judges.has(judge) }
     invariant every judge in judges {
       (turn == 0 and waiting.has(judge)) or is_served(class, questions, judge)
@@ -76,11 +95,18 @@ pub fn plan(class: Class, judges: [StudentId], per_judge: Int) -> List<Question>
     in_turn = replace(edit waiting, [])
     for at, judge in in_turn {
       invariant is_sound(class, judges, round, questions)
+      invariant asks_about_unheard(votes, questions)
+        or wants_hearings(votes, hanging, round.prospects)
+      invariant asks_about_unheard(votes, questions) or every other in judges {
+        in_turn[at..].has(other) or cannot_help(class, votes, hanging, other)
+      }
+
       invariant every other in waiting { judges.has(other) }
       invariant every other in judges {
         in_turn[at..].has(other) or is_served(class, questions, other)
       }
 
+      proof open_questions_remain(class, judges, round, questions, votes, hanging, judge)
       question = round.ask(judge) else continue
       questions.push(question)
       waiting.push(judge)
@@ -92,6 +118,11 @@ pub fn plan(class: Class, judges: [StudentId], per_judge: Int) -> List<Question>
 
 fn prospects(class: Class) -> List<Prospect> {
   claim are_entries(class, result)
+  claim wants_hearings(
+    class.votes(),
+    selection.leaders(class, ratings.estimate(class.paintings.size, class.votes())),
+    result,
+  )
 
   votes = class.votes()
   rated = ratings.estimate(class.paintings.size, votes)
@@ -165,6 +196,19 @@ fn Round.ask(edit self, judge: StudentId) -> Question? {
     every question: Question { question.judge != judge or not may_ask(old self, question) }
   }
 
+  // Paintings that want votes go first.
+  claim every question: Question {
+    if question.judge == judge
+        and may_ask(old self, question)
+        and is_wanted(old @prospects, question) {
+      result is some(chosen) and is_wanted(old @prospects, chosen)
+    }
+  }
+
+  claim if result is none or (result is some(chosen) and not is_wanted(old @prospects, chosen)) {
+    every i, was in old @prospects { @prospects[i].votes_wanted == was.votes_wanted }
+  }
+
   (subject, partner) = try @best_pair(judge)
   question = Question.of(judge, @prospects[subject].number, @prospects[partner].number)
   @note(question)
@@ -197,6 +241,14 @@ fn Round.best_pair(self, judge: StudentId) -> (Int, Int)? {
     }
   }
 
+  claim if result is some((subject, _)) and @prospects[subject].votes_wanted == 0 {
+    every a, prospect in @prospects {
+      every b in 0..@prospects.size {
+        prospect.votes_wanted == 0 or not may_pair(self, judge, a, b)
+      }
+    }
+  }
+
   candidates = @candidates(judge)
   for at, subject in candidates {
     invariant every a in candidates[..at] {
@@ -223,6 +275,12 @@ fn Round.candidates(self, judge: StudentId) -> List<Int> {
     result.has(index) == (0 <= index < @prospects.size and @prospects[index].painter != judge)
   }
 
+  claim every later in 0..result.size {
+    every earlier in 0..later {
+      @prospects[result[earlier]].votes_wanted != 0 or @prospects[result[later]].votes_wanted == 0
+    }
+  }
+
   var candidates = List<Int>()
   for index, prospect in @prospects {
     if prospect.painter != judge { candidates.push(index) }
@@ -230,9 +288,11 @@ fn Round.candidates(self, judge: StudentId) -> List<Int> {
 
   candidates.sort_by(index => {
     prospect = @prospects[index]
-    (prospect.votes_wanted == 0, @shown.has((judge, prospect.number)), -prospect.worth())
+    (@shown.has((judge, prospect.number)), -prospect.worth())
   })
 
+  // A key with a NaN in it goes last, so this one is kept apart from the arithmetic.
+  candidates.sort_by(index => @prospects[index].votes_wanted == 0)
   candidates
 }
 
@@ -248,4 +308,30 @@ fn Round.pair_worth(self, a: Prospect, b: Prospect) -> F64 {
   is_close_call = are_rivals(a, b) and a.votes_wanted == 0 and b.votes_wanted == 0
   weight = if is_close_call { 2.0 } else { 1.0 / F64(1 + meetings) }
   (a.worth() + b.worth()) * ratings.information(a.rating, b.rating) * weight
+}
+
+spec fn is_awaited(votes: [Vote], hanging: [PaintingNumber], question: Question) -> Bool {
+  (not hanging.has(question.low) and not had_hearing(votes, question.low))
+    or (not hanging.has(question.high) and not had_hearing(votes, question.high))
+}
+
+pub spec fn asks_about_unheard(votes: [Vote], questions: [Question]) -> Bool {
+  any question in questions {
+    not had_hearing(votes, question.low) or not had_hearing(votes, question.high)
+  }
+}
+
+// A selection that waits is being worked on: the next round asks about a painting that hasn't had
+// its hearing, unless there's one on which these judges have run out of pairs.
+pub proof fn waiting_is_worked_on(class: Class, judges: [StudentId], per_judge: Int) {
+  require per_judge >= 1
+  claim if plan(class, judges, per_judge) returns questions and selection.select(class) fails _ {
+    asks_about_unheard(class.votes(), questions) or any number in class.entered() {
+      not had_hearing(class.votes(), number) and every left: Question {
+        not (judges.has(left.judge)
+          and is_open(class, left)
+          and (left.low == number or left.high == number))
+      }
+    }
+  }
 }

@@ -32,7 +32,14 @@ pub fn select(class: Class) -> List<PaintingNumber> {
     every number in class.entered() { result.has(number) or had_hearing(class.votes(), number) }
   }
 
-  // Once every painting has had its hearing, nothing holds the selection up.
+  // It waits only for a painting that would be left out, so not once all have had their hearing.
+  claim if fails {
+    any number in class.entered() {
+      not leaders(class, ratings.estimate(class.paintings.size, class.votes())).has(number)
+        and not had_hearing(class.votes(), number)
+    }
+  }
+
   claim if class.entered().all(number => had_hearing(class.votes(), number)) { succeeds }
 
   votes = class.votes()
@@ -95,7 +102,7 @@ fn allot(paintings: [Painting], ranked: [PaintingNumber]) -> List<PaintingNumber
   queue
 }
 
-spec fn had_hearing(votes: [Vote], number: PaintingNumber) -> Bool {
+pub spec fn had_hearing(votes: [Vote], number: PaintingNumber) -> Bool {
   votes.count(vote => vote.winner == number or vote.loser == number) >= 4
     and any vote in votes { vote.loser == number }
 }

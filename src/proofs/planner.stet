@@ -56,3 +56,58 @@ spec fn may_pair(round: Round, judge: StudentId, i: Int, j: Int) -> Bool {
       and question.high == max(a.number, b.number))
   }
 }
+
+// Whether votes are wanted only for paintings that haven't had a hearing, and for all of those that
+// would be left out.
+spec fn wants_hearings(votes: [Vote], hanging: [PaintingNumber], prospects: [Prospect]) -> Bool {
+  every prospect in prospects {
+    if prospect.votes_wanted == 0 {
+      hanging.has(prospect.number) or had_hearing(votes, prospect.number)
+    } else {
+      not had_hearing(votes, prospect.number)
+    }
+  }
+}
+
+spec fn is_wanted(prospects: [Prospect], question: Question) -> Bool {
+  any prospect in prospects {
+    prospect.votes_wanted != 0
+      and (prospect.number == question.low or prospect.number == question.high)
+  }
+}
+
+spec fn cannot_help(
+  class: Class,
+  votes: [Vote],
+  hanging: [PaintingNumber],
+  judge: StudentId,
+) -> Bool {
+  every left: Question {
+    not (left.judge == judge and is_open(class, left) and is_awaited(votes, hanging, left))
+  }
+}
+
+// Says in the round's terms what it takes for a judge to have been served, or to be of no help.
+proof fn open_questions_remain(
+  class: Class,
+  judges: [StudentId],
+  round: Round,
+  planned: [Question],
+  votes: [Vote],
+  hanging: [PaintingNumber],
+  judge: StudentId,
+) {
+  require is_sound(class, judges, round, planned)
+  claim every left: Question {
+    if is_open(class, left) and not planned.has(left) { may_ask(round, left) }
+  }
+
+  claim is_served(class, planned, judge)
+    or any left: Question { left.judge == judge and may_ask(round, left) }
+  claim if wants_hearings(votes, hanging, round.prospects)
+      and not asks_about_unheard(votes, planned) {
+    cannot_help(class, votes, hanging, judge) or any left: Question {
+      left.judge == judge and may_ask(round, left) and is_wanted(round.prospects, left)
+    }
+  }
+}
