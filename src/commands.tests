@@ -1,0 +1,130 @@
+// Plays on from a selection that waits, with judges who see only what's printed.
+import random
+import ./classes { class_of }
+
+// How a judge chooses. Agreeing leaves paintings unbeaten for longest, and so does spite.
+type Taste = agreed | newest | coin | circle | spiteful
+
+type Evening { class: Class, taste: Taste, per_judge: Int, rng: random.Rng }
+
+fn Evening.choose(edit self, left: PaintingNumber, right: PaintingNumber) -> PaintingNumber {
+  prefers_left = match @taste {
+    :agreed => left * 17 % 41 > right * 17 % 41
+    :newest => left > right
+    :coin => @rng.chance(0.5)
+    :circle => (left - right).floor_mod(3) == 1
+    :spiteful => losses(@class, left) < losses(@class, right)
+  }
+
+  if prefers_left { left } else { right }
+}
+
+fn losses(class: Class, number: PaintingNumber) -> Int {
+  class.votes().count(vote => vote.loser == number)
+}
+
+// Prints the slips, checks each line against the saved ballot, and records what's circled.
+fn Evening.round(edit self) {
+  var judge = ""
+  for line in ballots(edit @class, [], [], @per_judge).lines() {
+    if line.strip_prefix("For ") is some(rest) { judge = rest.cut(':').0 }
+    ["Ballot", label, "No.", first, "or", "No.", second] = line.words().list() else continue
+    [number, left, right] = [label.trim_suffix(":"), first, second].filter_map(
+      word => word.to_int()
+    ) else panic("a line has three numbers")
+
+    question = @class.ballots[number - 1].question
+    expect @class.students[question.judge].name == judge
+    expect (question.low, question.high) == (min(left, right), max(left, right))
+    choice = Choice { ballot: number, painting: @choose(left, right) }
+    expect record(edit @class, [choice]) == "Recorded 1 choice.\n"
+  }
+}
+
+// Whether some painting still lacks four votes or a loss, and nobody can give it another vote.
+fn has_run_out_of_pairs(class: Class) -> Bool {
+  votes = class.votes()
+  entered = class.entered()
+  entered.any(number => {
+    count = votes.count(vote => vote.winner == number or vote.loser == number)
+    painter = class.paintings[number - 1].painter
+    possible = entered.sum(other => {
+      painters = if class.paintings[other - 1].painter == painter { 1 } else { 2 }
+      if other == number { 0 } else { class.students.size - painters }
+    })
+
+    count == possible and (count < 4 or losses(class, number) == 0)
+  })
+}
+
+// Runs rounds until there's a selection, and expects that it takes no more than `limit`. A guest
+// joins whenever the judges run out of pairs.
+fn Evening.finish(edit self, limit: Int) {
+  var rounds = 0
+  while (select(@class) catch _ { "" }).is_empty() {
+    expect rounds < limit
+    if has_run_out_of_pairs(@class) { _ = @class.join("Guest {@class.students.size}") }
+    @round()
+    rounds += 1
+  }
+}
+
+type StudentCount = Int where 1 <= it <= 26
+type PaintingCount = Int where 21 <= it <= 32
+type Percent = Int where 0 <= it <= 100
+type PerJudge = Int where 1 <= it <= 8
+
+test "a selection that waits comes, in a class of any shape" (
+  student_count: StudentCount,
+  painting_count: PaintingCount,
+  first_students_share: Percent,
+  taste: Taste,
+  per_judge: PerJudge,
+  seed: Int,
+) {
+  set_time_limit(120s)
+  var rng = random.new(seed), counts = List.filled(student_count, 0)
+  for _ in 0..painting_count {
+    counts[if rng.below(100) < first_students_share { 0 } else { rng.below(student_count) }] += 1
+  }
+
+  // At worst there's one judge who can help, and each of their ballots helps just one painting.
+  limit = (4 * painting_count).ceil_div(per_judge)
+  var evening = Evening { class: class_of(counts), taste, per_judge, rng }
+  evening.finish(limit)
+
+  // A withdrawal takes votes away from others, and newcomers have none.
+  evening.class.withdraw(1 + rng.below(painting_count))
+  for late in 0..3 {
+    _ = evening.class.enter("Student {rng.below(student_count)}", "Late {late}")
+  }
+
+  evening.finish(limit)
+}
+
+test "a selection comes within two rounds of the fewest that could give everything four votes" {
+  set_time_limit(120s)
+  (student_count, paintings_each) = each((3, 8), (7, 4), (14, 3), (20, 2), (21, 1), (25, 2))
+  class = class_of(List.filled(student_count, paintings_each))
+  var evening = Evening { class, taste: each(Taste.all), per_judge: 3, rng: random.new(0) }
+  evening.finish((2 * paintings_each).ceil_div(3) + 2)
+}
+
+test "a student who is alone, or who has all but two paintings, needs a guest" {
+  var alone = class_of([21])
+  expect ballots(edit alone, [], [], 3) fails :nothing_to_ask
+
+  // Both of the second student's paintings have had their only pair, and the loser is left out.
+  var evening = Evening {
+    class: class_of([38, 2]),
+    taste: :coin,
+    per_judge: 1000,
+    rng: random.new(0),
+  }
+
+  evening.round()
+  expect ballots(edit evening.class, [], [], 3) fails :nothing_to_ask
+  expect select(evening.class) fails selection.NeedsVotes { painting_count: 1 }
+  evening.per_judge = 3
+  evening.finish(2)
+}
