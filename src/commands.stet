@@ -1,5 +1,7 @@
 // What each command does to a class, and the text that it prints. Nothing here uses a port.
-import ./class { Ballot, BallotNumber, Class, PaintingNumber, Refusal, StudentId }
+import ./class {
+  Ballot, BallotNumber, Class, PaintingNumber, Question, Refusal, StudentId, is_open,
+}
 import ./names { Name }
 import ./planner
 import ./selection
@@ -59,13 +61,19 @@ pub fn list(class: Class) -> Text {
 
 // Prints ballots for those who are named, or else for all who haven't left, apart from the absent.
 pub fn ballots(edit class: Class, named: [Name], absent: [Name], per_judge: Int) -> Text {
-  // Printing only adds blank ballots.
-  claim class.students == old class.students and class.paintings == old class.paintings
-  claim old class.ballots.size <= class.ballots.size and every index, ballot in class.ballots {
-    if index < old class.ballots.size {
-      ballot == (old class.ballots)[index]
-    } else {
-      ballot.choice is none
+  claim adds_blank_ballots(old class, class)
+
+  // The slips have each of the planned questions once, and no others.
+  claim if succeeds {
+    last slips.sheet(_, judges, numbers) returned _
+      and judges == present(old class, named, absent)
+      and are_ballots_for(class, numbers, planner.plan(old class, judges, per_judge))
+  }
+
+  // It says that the judges have run out of pairs only when they have.
+  claim if fails :nothing_to_ask and per_judge >= 1 {
+    every question: Question {
+      not (present(old class, named, absent).has(question.judge) and is_open(old class, question))
     }
   }
 
@@ -73,24 +81,78 @@ pub fn ballots(edit class: Class, named: [Name], absent: [Name], per_judge: Int)
   questions = planner.plan(class, judges, per_judge)
   if questions.is_empty() { fail Refusal.nothing_to_ask }
 
-  var numbers = List<BallotNumber>()
-  for question in questions.sorted_by(question => question.judge) {
-    numbers.push(class.issue(question))
-  }
-
+  numbers = issue_all(edit class, questions.sorted_by(question => question.judge))
   slips.sheet(class, judges, numbers)
 }
 
+fn issue_all(edit class: Class, questions: [Question]) -> List<BallotNumber> {
+  claim adds_blank_ballots(old class, class)
+  claim result.size == questions.size
+    and every i, number in result { class.ballots.get(number - 1)?.question == questions[i] }
+
+  var numbers = List<BallotNumber>()
+  for question in questions { numbers.push(class.issue(question)) }
+  numbers
+}
+
 fn present(class: Class, named: [Name], absent: [Name]) -> List<StudentId> {
+  claim succeeds or fails :unknown_student(_)
+  claim if succeeds {
+    every id, student in class.students {
+      is_invited = if named.is_empty() {
+        not student.has_left
+      } else {
+        is_among(named, student.name)
+      }
+
+      result.has(id) == (is_invited and not is_among(absent, student.name))
+    }
+  }
+
+  claim if succeeds {
+    result.all_distinct(id => id) and every id in result { 0 <= id < class.students.size }
+  }
+
   named_ids = named.map(name => class.student_named(name))
   absent_ids = absent.map(name => class.student_named(name))
+  prove every id, student in class.students { named_ids.has(id) == is_among(named, student.name) }
+  prove every id, student in class.students { absent_ids.has(id) == is_among(absent, student.name) }
   var judges = List<StudentId>()
   for id, student in class.students {
+    invariant every judge in judges { 0 <= judge < id }
+    invariant every done in 0..id {
+      judges.has(done)
+        == ((if named.is_empty() { not class.students[done].has_left } else { named_ids.has(done) })
+          and not absent_ids.has(done))
+    }
+
     is_invited = if named.is_empty() { not student.has_left } else { named_ids.has(id) }
     if is_invited and not absent_ids.has(id) { judges.push(id) }
   }
 
   judges
+}
+
+spec fn adds_blank_ballots(was: Class, now: Class) -> Bool {
+  now.students == was.students
+    and now.paintings == was.paintings
+    and was.ballots.size <= now.ballots.size
+    and (every i in 0..was.ballots.size { now.ballots[i] == was.ballots[i] })
+    and every i in was.ballots.size..now.ballots.size { now.ballots[i].choice is none }
+}
+
+spec fn are_ballots_for(class: Class, numbers: [BallotNumber], questions: [Question]) -> Bool {
+  numbers.size == questions.size
+    and (every number in numbers {
+      class.ballots.get(number - 1) is some(ballot) and questions.has(ballot.question)
+    })
+    and every question in questions {
+      any number in numbers { class.ballots.get(number - 1)?.question == question }
+    }
+}
+
+spec fn is_among(typed: [Name], name: Name) -> Bool {
+  any spelling in typed { names.key(spelling) == names.key(name) }
 }
 
 pub fn record(edit class: Class, choices: [Choice]) -> Text {
