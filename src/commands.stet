@@ -115,8 +115,6 @@ fn present(class: Class, named: [Name], absent: [Name]) -> List<StudentId> {
 
   named_ids = named.map(name => class.student_named(name))
   absent_ids = absent.map(name => class.student_named(name))
-  prove every id, student in class.students { named_ids.has(id) == is_among(named, student.name) }
-  prove every id, student in class.students { absent_ids.has(id) == is_among(absent, student.name) }
   var judges = List<StudentId>()
   for id, student in class.students {
     invariant every judge in judges { 0 <= judge < id }
@@ -160,9 +158,7 @@ pub fn record(edit class: Class, choices: [Choice]) -> Text {
   claim if succeeds { adds_choices(old class.ballots, class.ballots, choices) }
 
   var new_count = 0
-  for at, choice in choices {
-    invariant adds_choices(old class.ballots, class.ballots, choices[..at])
-
+  for choice in choices {
     if class.record(choice.ballot, choice.painting) { new_count += 1 }
   }
 

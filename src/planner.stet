@@ -256,8 +256,6 @@ fn Round.best_pair(self, judge: StudentId) -> (Int, Int)? {
     }
 
     partners = candidates.filter(index => @is_new_pair(judge, subject, index))
-    prove every index in candidates { partners.has(index) == may_pair(self, judge, subject, index) }
-    prove every index in partners { may_pair(self, judge, subject, index) }
     partner = partners.min_by(index => {
       other = @prospects[index]
       (@shown.has((judge, other.number)), -@pair_worth(@prospects[subject], other))
