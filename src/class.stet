@@ -60,7 +60,7 @@ pub type Class {
   claim every method except [withdraw] { keeps_entries(old @paintings, @paintings) }
   claim every method except [enter] { @paintings.size == old @paintings.size }
 
-// The same two rules as a student would put them: by name, and not by position.
+// The rules on judging as a student would put them: by name, and not by position.
 pub proof fn judging_is_fair_by_name(class: Class) {
   claim every ballot in class.ballots {
     every number in [ballot.question.low, ballot.question.high] {
@@ -79,7 +79,7 @@ pub spec fn keeps_questions(was: [Ballot], now: [Ballot]) -> Bool {
   was.size <= now.size and every i in 0..was.size { now[i].question == was[i].question }
 }
 
-pub spec fn keeps_choices(was: [Ballot], now: [Ballot]) -> Bool {
+spec fn keeps_choices(was: [Ballot], now: [Ballot]) -> Bool {
   was.size <= now.size
     and every i in 0..was.size { was[i].choice is none or now[i].choice == was[i].choice }
 }
@@ -94,7 +94,7 @@ pub spec fn keeps_paintings(was: [Painting], now: [Painting]) -> Bool {
   }
 }
 
-pub spec fn keeps_entries(was: [Painting], now: [Painting]) -> Bool {
+spec fn keeps_entries(was: [Painting], now: [Painting]) -> Bool {
   was.size <= now.size and every i in 0..was.size { now[i].is_withdrawn == was[i].is_withdrawn }
 }
 
