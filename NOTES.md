@@ -5,6 +5,9 @@
   Here a painting can be left out only after 4 votes, of which it lost at least one. Until that's
   true of every painting that would be left out, there's no selection, and the class votes again.
   A painting may hang on fewer votes.
+- **What if a painting can't get its votes?** In a tiny class, or if only its painter comes, nobody
+  may have a pair left for it. The selection then waits for another judge. `select` still says to
+  run another round, and only `ballots` suggests a guest, once every other pair is used up too.
 - **What if more than twenty students enter?** They can't all have a place. Nobody gets two, and
   the twenty students whose best paintings did best get one each.
 - **Must everyone have a second place before anyone has a third?** The spec doesn't say so. Once
@@ -19,6 +22,9 @@
 6. Nobody's rank is published.
 7. A choice that has been recorded is never lost or changed, unless the organizer erases it.
 8. One name is one student.
+9. A painting keeps its number, painter and title, and stays entered until it's withdrawn.
+10. A slip shows the saved ballots of the student who is named on it.
+11. A selection that waits comes after more rounds of ballots, unless the judges run out of pairs.
 
 ## Other rules that a user would notice
 - Names that differ only in case, spacing, how an accent was typed or characters that can't be seen

@@ -28,7 +28,8 @@ Type in what comes back as BALLOT=PAINTING, and at term's end ask for the list:
     exhibit select
 
 `select` won't leave a painting out until it has had four votes and lost at least one of them. If
-it says that votes are lacking, run another round of ballots. That can be on the same evening.
+it says that votes are lacking, run another round of ballots. That can be on the same evening. If
+the class is very small, its judges may run out of pairs first, and then a guest has to join.
 
 | To | Run |
 |-|-|
@@ -47,24 +48,49 @@ everyone voted, so don't hand it around. The exit code is 1 if the request is re
 selection has to wait, 2 for a wrong command line or trouble with the file, and 3 if output was lost.
 
 ## What's proved
+Each proof is about the calls that finish. That the estimate finishes is only tested.
+
+**Judging**
+- No two students have the same name, in a class that's saved or in a file that's accepted. Which
+  spellings count as the same name is only tested.
 - No saved ballot asks anyone about a painting that was entered under their name, and nobody has two
-  ballots on one pair. That the planner proposes only allowed questions is checked on every call,
-  and a saved file is checked against both rules as it's read.
-- There are exactly as many votes as returned ballots on paintings that haven't been withdrawn, and
-  each is a ballot's choice.
-- No change to a class alters a ballot's judge or pair, and only `erase` undoes a choice. Getting
-  the class to and from the disk is only tested.
-- A selection has twenty different entered paintings, or all of them if there are fewer, and is in
-  the order of their numbers.
+  ballots on one pair. A file is checked against these rules as it's read, and that check passes
+  every class that keeps them.
+- The votes match the returned ballots one for one, leaving out those on a withdrawn painting.
+- The slips show the class that was saved. Under a name are only that student's ballots, each with
+  its own number and its two paintings.
+- Every printed ballot is blank, and is about two entered paintings. Each judge who is there and has
+  a pair left gets at least one, and `ballots` says that no pair is left only when none is.
+
+**Changes**
+- No command alters a student's name, a painting's painter or title, or a ballot's judge or pair.
+- Only `enter` adds a painting. Only `withdraw` takes one out, and only the one that it's given.
+- A choice comes only from `record`, which keeps every one that it's given or else saves nothing. It
+  goes only by `erase` of that ballot.
+- These compare the class that a command reads with the one that it hands over to be saved. Reading
+  the command line, and getting the class to and from the disk, are only tested.
+
+**The selection**
+- It has twenty different entered paintings, or all of them if there are fewer.
 - If anyone has two places, everyone who has a painting entered has one.
 - Every painting that's left out has had at least four votes, and lost at least one. When that's
   true of all the paintings, the selection isn't held up.
+- While it waits, every round asks about a painting that lacks those votes or that loss, unless the
+  judges who are there have run out of pairs on such a painting. How soon it comes is only tested.
+- `select` prints a heading, and then each painting's number, title and painter in the order of the
+  numbers. So it shows no rank.
 
 ## What's only tested
 - The estimate (a Bradley-Terry fit), and that places go to the best-rated paintings as far as
   sharing allows.
 - The aim of the ballots. In simulated terms they lead to at least a fifth fewer wrong picks than
   random pairs do. The result is still an estimate, and close calls can go either way.
-- Matching a typed name to its student, and all printed text, including that it shows no rank.
-- Saving: a crash, a power cut or two commands at once lose no recorded choice.
+- That each judge gets as many ballots as `--each` says.
+- That a selection which waits comes, if the slips are returned and a guest joins when pairs run
+  out. It's tried on classes of 1 to 26 students and 21 to 34 paintings, however they're shared out,
+  with five kinds of judge. In six evenly shared classes it comes within two rounds of the fewest
+  that could give every painting four votes.
+- The other commands' messages, including the numbers that `enter` prints, and all error messages.
+- Saving: a crash, a power cut or two commands at once lose no recorded choice, and `join` doesn't
+  replace a class that's there.
 - Size: test/term.py runs 100 students, 1,000 paintings and about 10,000 ballots through the program.
