@@ -66,6 +66,14 @@ test "a character that can't be seen doesn't make a second student" with scenari
   })
 }
 
+test "a name with an initial isn't taken for a longer name" with scenarios {
+  with_tool(() => {
+    expect output_of("join 'Paul A' Paula") == "Paul A joined.\nPaula joined.\n"
+    expect output_of("enter Paula 'No Where' Nowhere") == "No Where is No. 1.\nNowhere is No. 2.\n"
+    expect output_of("list") == "No. 1: No Where, by Paula\nNo. 2: Nowhere, by Paula\n"
+  })
+}
+
 test "a withdrawn painting's number isn't used again" with scenarios {
   with_small_class(() => {
     expect output_of("withdraw 3") == "Withdrew No. 3: Fog, by Cy\n"
