@@ -27,8 +27,9 @@
 11. A selection that waits comes after more rounds of ballots, unless the judges run out of pairs.
 
 ## Other rules that a user would notice
-- Names that differ only in case, spacing, how an accent was typed or characters that can't be seen
-  are one student. Two students with one name need an initial.
+- Names that have the same words are one student, whatever their case, extra spaces, way of typing
+  an accent or characters that can't be seen. So are titles one painting. "Paul A" and "Paula" are
+  two students, and so are "Mary Ann" and "MaryAnn". Two students with one name need an initial.
 - A class.json that breaks rule 1, 2 or 8 is refused by every command, until it's mended by hand.
 - Entering a title that the student has entered already gives its old number, and adds nothing.
 - A withdrawn painting's number isn't used again. Its votes stop counting, for its opponents too.

@@ -222,7 +222,7 @@ test "a file that has one student twice is refused, or she'd judge her own paint
   with_tool(() => {
     for command in ["join Ann Bea Cy", "enter Ann a b", "enter Bea c"] { _ = output_of(command) }
     saved = read_file(saved_file) else panic("the class was saved")
-    write_file(saved_file, saved.replace("Cy", each("Ann", "ann", " A nn", "Ann\u{200b}")))
+    write_file(saved_file, saved.replace("Cy", each("Ann", "ann", " Ann ", "Ann\u{200b}")))
     expect_error(
       each("ballots", "select"),
       2,

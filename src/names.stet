@@ -11,21 +11,21 @@ fn is_printable(text: Str) -> Bool {
   not unicode.trim(text).is_empty()
 }
 
-// Two spellings are one name if they differ only in case, spacing, how an accent was typed or
-// characters that can't be seen. Otherwise a slip of the keyboard would make one student into two,
-// with a place and a vote each.
+// Two spellings are one name if they have the same words, apart from case, how an accent was typed
+// and characters that can't be seen. Otherwise a slip of the keyboard would make one student into
+// two, with a place and a vote each. It matters where a word ends, since Paul A isn't Paula.
 pub fn is_same(a: Str, b: Str) -> Bool { key(a) == key(b) }
 
 pub fn key(name: Str) -> Text {
   claim never panics
   claim terminates
 
-  var letters = ""
+  var visible = ""
   for char in name.chars {
-    if not (char.is_space() or unicode.is_default_ignorable(char)) { letters.push_char(char) }
+    if not unicode.is_default_ignorable(char) { visible.push_char(char) }
   }
 
-  unicode.name_key(letters)
+  unicode.name_key(unicode.words(visible).join(" "))
 }
 
 expect is_same("Mary Ann", " mary  ANN ")
