@@ -194,6 +194,19 @@ test "a name or a title is one line, and isn't blank" with scenarios {
   })
 }
 
+test "a name or a title that can't be seen is blank too" with scenarios {
+  with_small_class(() => {
+    unseen = each("\u{feff}", "\u{200b} \u{200b}", "\u{3164}")
+    expect_error("join '{unseen}'", 2, "NAMES: can't be blank (see --help)")
+    expect_error("enter Ann '{unseen}'", 2, "TITLES: can't be blank (see --help)")
+
+    // A class that has such a title can still be read.
+    saved = read_file(saved_file) else panic("the class was saved")
+    write_file(saved_file, saved.replace("Fog", unseen))
+    expect output_of("withdraw 3") == "Withdrew No. 3: {unseen}, by Cy\n"
+  })
+}
+
 test "each folder has its own class" with scenarios {
   with_small_class(() => {
     expect_error(
