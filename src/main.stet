@@ -33,7 +33,10 @@ data BallotOptions {
 
 type BallotCount = Int where it >= 1
 type Choices = List<commands.Choice> where it.size > 0
-type Names = List<Name> where it.size > 0
+type Names = List<NewName> where it.size > 0
+
+// This is stricter than `Name`, so that a class which was saved with such a name can still be read.
+type NewName = Name where not names.key(it).is_empty(), "can't be blank"
 
 Options is cli.Cli { folder as "--folder DIR", command as "COMMAND" }
 BallotOptions is cli.Cli { each as "--each N", absent as "--absent NAME" }
