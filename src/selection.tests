@@ -56,6 +56,27 @@ test "a painting that has never lost isn't left out" {
   expect select(class) == numbers(1, 20)
 }
 
+test "a newcomer that has lost only to the favorite isn't left out" {
+  var class = class_of([60] + List.filled(12, 0))
+  vote_in_order(edit class, numbers(1, 60))
+  for winner in 1..=30 {
+    for loser in 31..=60 { vote(edit class, winner, loser) }
+  }
+
+  (second, _) = class.enter("Student 0", "Late")
+  (favorite, _) = class.enter("Student 0", "Later")
+  for loser in 40..50 {
+    vote(edit class, second, loser)
+    vote(edit class, favorite, 1)
+  }
+
+  vote(edit class, favorite, second)
+  expect select(class) fails NeedsVotes { painting_count: 1 }
+
+  for _ in 0..4 { vote(edit class, second, 10) }
+  expect select(class) == numbers(1, 18) + [second, favorite]
+}
+
 type PaintingCount = Int where 0 <= it <= 5
 type Score = Int where -3 <= it <= 3
 
