@@ -47,11 +47,14 @@ fn play(seed: Int, student_count: Size, round: fn(edit Term)) -> Term {
   term
 }
 
+fn Term.deserving(self) -> List<PaintingNumber> {
+  selection.leaders(@class, @merits.map(score => Rating { score, variance: 1.0 }))
+}
+
 // How many of the paintings that should hang wouldn't.
 fn Term.mistakes(self) -> Int {
-  deserving = selection.leaders(@class, @merits.map(score => Rating { score, variance: 1.0 }))
   found = selection.leaders(@class, ratings.estimate(@merits.size, @class.votes()))
-  deserving.count(number => not found.has(number))
+  @deserving().count(number => not found.has(number))
 }
 
 test "aimed ballots make at least a fifth fewer mistakes than random ones" {
@@ -72,4 +75,52 @@ test "a term can end on time, or one round after a last-minute entry" {
   for _ in 0..3 { term.enter() }
   term.aimed_round()
   expect selection.select(term.class).size == 20
+}
+
+// The judges all choose the better painting, but some of their slips are lost.
+fn Term.agreed_round(edit self, lost_share: F64) {
+  for question in planner.plan(@class, @everyone(), 3) {
+    if @rng.chance(lost_share) { continue }
+    is_low_better = @merits[question.low - 1] > @merits[question.high - 1]
+    _ = @class.record(
+      @class.issue(question),
+      if is_low_better { question.low } else { question.high },
+    )
+  }
+}
+
+type StudentCount = Int where 6 <= it <= 26
+type OlderCount = Int where 15 <= it <= 60
+type LateCount = Int where 1 <= it <= 8
+type WeekCount = Int where 0 <= it <= 8
+
+// Where the judges agree, a wrong pick can only come from a lack of votes.
+test "if the judges agree, the selection is the one that they'd make with every vote in" (
+  student_count: StudentCount,
+  older_count: OlderCount,
+  late_count: LateCount,
+  weeks: WeekCount,
+  loses_slips: Bool,
+  seed: Int,
+) {
+  set_time_limit(120s)
+  lost_share = if loses_slips { 0.3 } else { 0.0 }
+  var term = Term { class: class_of(List.filled(student_count, 0)), rng: random.new(seed) }
+  for _ in 0..older_count { term.enter() }
+  for _ in 0..weeks { term.agreed_round(lost_share) }
+
+  // The class has been getting better.
+  for late in 0..late_count {
+    term.enter()
+    term.merits[older_count + late] += 3.0
+  }
+
+  var rounds = 0
+  while (selection.select(term.class) catch _ { [] }).is_empty() {
+    expect rounds < 60
+    term.agreed_round(lost_share)
+    rounds += 1
+  }
+
+  expect selection.select(term.class) == term.deserving()
 }
