@@ -2,9 +2,13 @@
 
 ## Open questions about the spec
 - **What protects a new painting at term's end?** The spec doesn't say how many votes are enough.
-  Here a painting can be left out only after 4 votes, of which it lost at least one. Until that's
-  true of every painting that would be left out, there's no selection, and the class votes again.
-  A painting may hang on fewer votes.
+  Here a painting can be left out only after 4 votes, and only if the paintings that have beaten it,
+  directly or through others, would leave it no place. Until that's true of every painting that
+  would be left out, there's no selection, and the class votes again. That takes longest where the
+  judges never disagree: in simulated terms, up to six rounds after a late entry. The alternative
+  is to go by the estimate sooner, which can leave out one of the best newcomers.
+- **May a painting hang without votes?** Here it may, and is rated as average. And one judge may
+  give a painting all four of its votes. Stricter rules would make the selection wait more often.
 - **What if a painting can't get its votes?** In a tiny class, or if only its painter comes, nobody
   may have a pair left for it. The selection then waits for another judge. `select` still says to
   run another round, and only `ballots` suggests a guest, once every other pair is used up too.

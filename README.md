@@ -27,9 +27,10 @@ Type in what comes back as BALLOT=PAINTING, and at term's end ask for the list:
     exhibit record 2=4 3=1 4=2
     exhibit select
 
-`select` won't leave a painting out until it has had four votes and lost at least one of them. If
-it says that votes are lacking, run another round of ballots. That can be on the same evening. If
-the class is very small, its judges may run out of pairs first, and then a guest has to join.
+`select` won't leave a painting out until it has had four votes, and the paintings that have beaten
+it, directly or through others, would leave it no place. If it says that votes are lacking, run
+another round of ballots. That can be on the same evening. If the class is very small, its judges
+may run out of pairs first, and then a guest has to join. A class of two usually needs one.
 
 | To | Run |
 |-|-|
@@ -73,10 +74,13 @@ Each proof is about the calls that finish. That the estimate finishes is only te
 **The selection**
 - It has twenty different entered paintings, or all of them if there are fewer.
 - If anyone has two places, everyone who has a painting entered has one.
-- Every painting that's left out has had at least four votes, and lost at least one. When that's
-  true of all the paintings, the selection isn't held up.
-- While it waits, every round asks about a painting that lacks those votes or that loss, unless the
-  judges who are there have run out of pairs on such a painting. How soon it comes is only tested.
+- Every painting that's left out has had at least four votes, lost at least one, and been found to
+  be crowded out by its betters. Those are exactly the paintings that have beaten it, directly or
+  through others. The count of the places that they would take is only tested.
+- The selection waits for nothing else.
+- While it waits, every round asks about a painting that it's waiting for, or one that lacks four
+  votes or a loss, unless the judges who are there have run out of pairs on one that it's waiting
+  for. How soon it comes is only tested.
 - `select` prints a heading, and then each painting's number, title and painter in the order of the
   numbers. So it shows no rank.
 
@@ -85,11 +89,14 @@ Each proof is about the calls that finish. That the estimate finishes is only te
   sharing allows.
 - The aim of the ballots. In simulated terms they lead to at least a fifth fewer wrong picks than
   random pairs do. The result is still an estimate, and close calls can go either way.
+- That judges who all agree get just the selection that they would if they'd compared every pair,
+  even with late entries and lost slips.
 - That each judge gets as many ballots as `--each` says.
 - That a selection which waits comes, if the slips are returned and a guest joins when pairs run
-  out. It's tried on classes of 1 to 26 students and 21 to 34 paintings, however they're shared out,
-  with five kinds of judge. In six evenly shared classes it comes within two rounds of the fewest
-  that could give every painting four votes.
+  out or there are just two students. It's tried on classes of 1 to 26 students and 21 to 34
+  paintings, however they're shared out, with five kinds of judge. In six evenly shared classes it
+  comes within four rounds of the fewest that could give every painting four votes, and within two
+  if the judges often disagree.
 - The other commands' messages, including the numbers that `enter` prints, and all error messages.
 - Saving: a crash, a power cut or two commands at once lose no recorded choice, and `join` doesn't
   replace a class that's there.

@@ -1,6 +1,7 @@
 // Plays on from a selection that waits, with judges who see only what's printed.
 import random
 import ./classes { class_of }
+import ./ratings
 
 // How a judge chooses. Agreeing leaves paintings unbeaten for longest, and so does spite.
 type Taste = agreed | newest | coin | circle | spiteful
@@ -41,10 +42,12 @@ fn Evening.round(edit self) {
   }
 }
 
-// Whether some painting still lacks four votes or a loss, and nobody can give it another vote.
+// Whether some painting still lacks votes, and nobody can give it another.
 fn has_run_out_of_pairs(class: Class) -> Bool {
   votes = class.votes()
   entered = class.entered()
+  hanging = selection.leaders(class, ratings.estimate(class.paintings.size, votes))
+  awaited = selection.awaited(class, hanging)
   entered.any(number => {
     count = votes.count(vote => vote.winner == number or vote.loser == number)
     painter = class.paintings[number - 1].painter
@@ -53,17 +56,25 @@ fn has_run_out_of_pairs(class: Class) -> Bool {
       if other == number { 0 } else { class.students.size - painters }
     })
 
-    count == possible and (count < 4 or losses(class, number) == 0)
+    count == possible and (count < 4 or losses(class, number) == 0 or awaited.has(number))
   })
 }
 
+// Whether there are just two students, and so nobody to compare one's paintings with the other's.
+fn lacks_a_third_judge(class: Class) -> Bool {
+  class.students.size == 2 and Set.of(class.paintings.map(painting => painting.painter)).size == 2
+}
+
 // Runs rounds until there's a selection, and expects that it takes no more than `limit`. A guest
-// joins whenever the judges run out of pairs.
+// joins whenever a vote is needed that the judges can't give.
 fn Evening.finish(edit self, limit: Int) {
   var rounds = 0
   while (select(@class) catch _ { "" }).is_empty() {
     expect rounds < limit
-    if has_run_out_of_pairs(@class) { _ = @class.join("Guest {@class.students.size}") }
+    if lacks_a_third_judge(@class) or has_run_out_of_pairs(@class) {
+      _ = @class.join("Guest {@class.students.size}")
+    }
+
     @round()
     rounds += 1
   }
@@ -89,7 +100,11 @@ test "a selection that waits comes, in a class of any shape" (
   }
 
   // At worst there's one judge who can help, and each of their ballots helps just one painting.
-  limit = (4 * painting_count).ceil_div(per_judge)
+  var limit = (4 * painting_count).ceil_div(per_judge)
+
+  // Where a pair has just one judge, the estimate can go on favoring its loser. The winner is then
+  // awaited until it runs out of pairs, at two a round, and a guest joins.
+  if student_count <= 3 { limit += painting_count }
   var evening = Evening { class: class_of(counts), taste, per_judge, rng }
   evening.finish(limit)
 
@@ -102,12 +117,16 @@ test "a selection that waits comes, in a class of any shape" (
   evening.finish(limit)
 }
 
-test "a selection comes within two rounds of the fewest that could give everything four votes" {
+test "a selection comes within a few rounds of the fewest that could give everything four votes" {
   set_time_limit(120s)
   (student_count, paintings_each) = each((3, 8), (7, 4), (14, 3), (20, 2), (21, 1), (25, 2))
   class = class_of(List.filled(student_count, paintings_each))
   var evening = Evening { class, taste: each(Taste.all), per_judge: 3, rng: random.new(0) }
-  evening.finish((2 * paintings_each).ceil_div(3) + 2)
+
+  // Judges who seldom contradict each other leave few chains of votes, so it takes more to find a
+  // painting's betters.
+  extra_rounds = if evening.taste is :coin | :circle { 2 } else { 4 }
+  evening.finish((2 * paintings_each).ceil_div(3) + extra_rounds)
 }
 
 test "a student who is alone, or who has all but two paintings, needs a guest" {
@@ -127,4 +146,14 @@ test "a student who is alone, or who has all but two paintings, needs a guest" {
   expect select(evening.class) fails selection.NeedsVotes { painting_count: 1 }
   evening.per_judge = 3
   evening.finish(2)
+}
+
+test "two students need a guest, since neither may compare their own with the other's" {
+  class = class_of([11, 11])
+  var evening = Evening { class, taste: :agreed, per_judge: 1000, rng: random.new(0) }
+  evening.round()
+  expect select(evening.class) fails selection.NeedsVotes { painting_count: 2 }
+  _ = evening.class.join("Guest")
+  evening.per_judge = 3
+  evening.finish(6)
 }

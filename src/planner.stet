@@ -5,6 +5,7 @@ part proofs/planner
 
 import random
 import ./class { Ballot, Class, PaintingNumber, Question, StudentId, Vote, is_open }
+import ./defeats
 import ./ratings { Rating }
 import ./selection { had_hearing }
 
@@ -17,6 +18,10 @@ type Prospect {
   painter_places: Int,  // how many of its painter's paintings hang
   votes_wanted: Int,    // how many more it needs for a fair hearing
   doubt: F64 = 0.0,     // the chance that it's on the wrong side of the cutoff
+
+  // These are only for a painting that's still awaited after its first four votes.
+  betters: Set<PaintingNumber>,
+  may_be_painters_best: Bool,
 }
 
 type Round {
@@ -32,8 +37,8 @@ const least_doubt = 0.01
 // A painting that needs a hearing is treated as a toss-up.
 const greatest_doubt = 0.5
 
-// The votes that a round gives to a painting that would be left out, though it has never lost.
-const votes_for_unbeaten = 2
+// The votes that a round gives to a painting that's still awaited after its first four.
+const extra_votes = 2
 
 // Returns `per_judge` questions for each judge, or as many as they haven't yet answered.
 pub fn plan(class: Class, judges: [StudentId], per_judge: Int) -> List<Question> {
@@ -50,13 +55,16 @@ pub fn plan(class: Class, judges: [StudentId], per_judge: Int) -> List<Question>
   // No round is wasted while the selection waits. It asks about a painting that hasn't had its
   // hearing, unless these judges have no pair left with the ones that it waits for.
   spec votes = class.votes()
-  spec hanging = selection.leaders(class, ratings.estimate(class.paintings.size, votes))
+  spec awaited = selection.awaited(
+    class,
+    selection.leaders(class, ratings.estimate(class.paintings.size, votes)),
+  )
   claim every left: Question {
     if per_judge >= 1
         and judges.has(left.judge)
         and is_open(class, left)
-        and is_awaited(votes, hanging, left) {
-      asks_about_unheard(votes, result)
+        and is_awaited(awaited, left) {
+      asks_about_unheard(votes, awaited, result)
     }
   }
 
@@ -80,10 +88,10 @@ pub fn plan(class: Class, judges: [StudentId], per_judge: Int) -> List<Question>
   var questions = List<Question>()
   for turn in 0..per_judge {
     invariant is_sound(class, judges, round, questions)
-    invariant asks_about_unheard(votes, questions)
-      or wants_hearings(votes, hanging, round.prospects)
-    invariant asks_about_unheard(votes, questions) or every judge in judges {
-      (turn == 0 and waiting.has(judge)) or cannot_help(class, votes, hanging, judge)
+    invariant asks_about_unheard(votes, awaited, questions)
+      or wants_hearings(votes, awaited, round.prospects)
+    invariant asks_about_unheard(votes, awaited, questions) or every judge in judges {
+      (turn == 0 and waiting.has(judge)) or cannot_help(class, awaited, judge)
     }
 
     invariant every judge in waiting { judges.has(judge) }
@@ -95,10 +103,10 @@ pub fn plan(class: Class, judges: [StudentId], per_judge: Int) -> List<Question>
     in_turn = replace(edit waiting, [])
     for at, judge in in_turn {
       invariant is_sound(class, judges, round, questions)
-      invariant asks_about_unheard(votes, questions)
-        or wants_hearings(votes, hanging, round.prospects)
-      invariant asks_about_unheard(votes, questions) or every other in judges {
-        in_turn[at..].has(other) or cannot_help(class, votes, hanging, other)
+      invariant asks_about_unheard(votes, awaited, questions)
+        or wants_hearings(votes, awaited, round.prospects)
+      invariant asks_about_unheard(votes, awaited, questions) or every other in judges {
+        in_turn[at..].has(other) or cannot_help(class, awaited, other)
       }
 
       invariant every other in waiting { judges.has(other) }
@@ -106,7 +114,7 @@ pub fn plan(class: Class, judges: [StudentId], per_judge: Int) -> List<Question>
         in_turn[at..].has(other) or is_served(class, questions, other)
       }
 
-      proof open_questions_remain(class, judges, round, questions, votes, hanging, judge)
+      proof open_questions_remain(class, judges, round, questions, votes, awaited, judge)
       question = round.ask(judge) else continue
       questions.push(question)
       waiting.push(judge)
@@ -120,26 +128,35 @@ fn prospects(class: Class) -> List<Prospect> {
   claim are_entries(class, result)
   claim wants_hearings(
     class.votes(),
-    selection.leaders(class, ratings.estimate(class.paintings.size, class.votes())),
+    selection.awaited(
+      class,
+      selection.leaders(class, ratings.estimate(class.paintings.size, class.votes())),
+    ),
     result,
   )
 
   votes = class.votes()
   rated = ratings.estimate(class.paintings.size, votes)
   hanging = selection.leaders(class, rated)
+  awaited = selection.awaited(class, hanging)
+  lost_to = defeats.of(votes)
   entered = class.entered()
   all = entered.map(number => {
     painter = class.paintings[number - 1].painter
-    hangs = hanging.has(number)
     shortfall = max(selection.min_votes - selection.vote_count(votes, number), 0)
-    is_at_risk = not hangs and not selection.is_heard(votes, number)
+    wants_extra = shortfall == 0 and awaited.has(number)
+    betters = if wants_extra { defeats.betters(lost_to, number) } else { Set() }
+    may_be_painters_best =
+      wants_extra and not betters.any(better => class.paintings[better - 1].painter == painter)
     Prospect {
       number,
       painter,
       rating: rated[number - 1],
-      hangs,
+      hangs: hanging.has(number),
       painter_places: hanging.count(hung => class.paintings[hung - 1].painter == painter),
-      votes_wanted: if shortfall == 0 and is_at_risk { votes_for_unbeaten } else { shortfall },
+      votes_wanted: if wants_extra { extra_votes } else { shortfall },
+      betters,
+      may_be_painters_best,
     }
   })
 
@@ -178,6 +195,17 @@ fn are_rivals(a: Prospect, b: Prospect) -> Bool {
 // How much another vote on this painting is worth.
 fn Prospect.worth(self) -> F64 {
   @rating.variance * if @votes_wanted > 0 { greatest_doubt } else { @doubt }
+}
+
+// A painting that may be owed its painter's first place meets the one that has it, however far
+// apart the two are rated.
+fn Prospect.has_to_meet(self, other: Prospect) -> Bool {
+  @may_be_painters_best and @votes_wanted > 0 and other.hangs and other.painter == @painter
+}
+
+// Another loss to one of its betters brings an awaited painting no nearer to being settled.
+fn is_foregone(a: Prospect, b: Prospect) -> Bool {
+  a.betters.has(b.number) or b.betters.has(a.number)
 }
 
 // Plans this judge's next question, or returns none if they have had every pair.
@@ -257,8 +285,14 @@ fn Round.best_pair(self, judge: StudentId) -> (Int, Int)? {
 
     partners = candidates.filter(index => @is_new_pair(judge, subject, index))
     partner = partners.min_by(index => {
+      prospect = @prospects[subject]
       other = @prospects[index]
-      (@shown.has((judge, other.number)), -@pair_worth(@prospects[subject], other))
+      (
+        not prospect.has_to_meet(other),
+        is_foregone(prospect, other),
+        @shown.has((judge, other.number)),
+        -@pair_worth(prospect, other),
+      )
     }) else continue
 
     return (subject, partner)
@@ -308,24 +342,34 @@ fn Round.pair_worth(self, a: Prospect, b: Prospect) -> F64 {
   (a.worth() + b.worth()) * ratings.information(a.rating, b.rating) * weight
 }
 
-spec fn is_awaited(votes: [Vote], hanging: [PaintingNumber], question: Question) -> Bool {
-  (not hanging.has(question.low) and not had_hearing(votes, question.low))
-    or (not hanging.has(question.high) and not had_hearing(votes, question.high))
+spec fn is_awaited(awaited: [PaintingNumber], question: Question) -> Bool {
+  awaited.has(question.low) or awaited.has(question.high)
 }
 
-pub spec fn asks_about_unheard(votes: [Vote], questions: [Question]) -> Bool {
+spec fn lacks_votes(votes: [Vote], awaited: [PaintingNumber], number: PaintingNumber) -> Bool {
+  awaited.has(number) or not had_hearing(votes, number)
+}
+
+pub spec fn asks_about_unheard(
+  votes: [Vote],
+  awaited: [PaintingNumber],
+  questions: [Question],
+) -> Bool {
   any question in questions {
-    not had_hearing(votes, question.low) or not had_hearing(votes, question.high)
+    lacks_votes(votes, awaited, question.low) or lacks_votes(votes, awaited, question.high)
   }
 }
 
-// A selection that waits is being worked on: the next round asks about a painting that hasn't had
-// its hearing, unless there's one on which these judges have run out of pairs.
+// A selection that waits is being worked on: the next round asks about a painting that lacks votes,
+// unless these judges have run out of pairs on one that it waits for.
 pub proof fn waiting_is_worked_on(class: Class, judges: [StudentId], per_judge: Int) {
   require per_judge >= 1
   claim if plan(class, judges, per_judge) returns questions and selection.select(class) fails _ {
-    asks_about_unheard(class.votes(), questions) or any number in class.entered() {
-      not had_hearing(class.votes(), number) and every left: Question {
+    votes = class.votes()
+    hanging = selection.leaders(class, ratings.estimate(class.paintings.size, votes))
+    awaited = selection.awaited(class, hanging)
+    asks_about_unheard(votes, awaited, questions) or any number in awaited {
+      every left: Question {
         not (judges.has(left.judge)
           and is_open(class, left)
           and (left.low == number or left.high == number))

@@ -1,5 +1,6 @@
 // Decides which paintings hang.
 import ./class { Class, Painting, PaintingNumber, Vote }
+import ./defeats { betters }
 import ./ratings { Rating }
 
 pub const places = 20
@@ -27,30 +28,47 @@ pub fn select(class: Class) -> List<PaintingNumber> {
   claim if succeeds { is_rising(result) }
   claim if succeeds { is_shared_fairly(class.paintings, class.entered(), result) }
 
-  // No painting is left out for lack of votes.
-  claim if succeeds {
-    every number in class.entered() { result.has(number) or had_hearing(class.votes(), number) }
+  // No painting is left out for lack of votes, and that's the only reason to wait.
+  spec votes = class.votes()
+  spec leading = leaders(class, ratings.estimate(class.paintings.size, votes))
+  claim if succeeds { result == leading }
+  claim succeeds == every number in class.entered() {
+    leading.has(number)
+      or (had_hearing(votes, number)
+        and is_crowded_out(class, betters(defeats.of(votes), number), number))
   }
 
-  // It waits only for a painting that would be left out, so not once all have had their hearing.
-  claim if fails {
-    any number in class.entered() {
-      not leaders(class, ratings.estimate(class.paintings.size, class.votes())).has(number)
-        and not had_hearing(class.votes(), number)
-    }
-  }
-
-  claim if class.entered().all(number => had_hearing(class.votes(), number)) { succeeds }
-
-  votes = class.votes()
-  hanging = leaders(class, ratings.estimate(class.paintings.size, votes))
-  unheard = class.entered().count(number => not hanging.has(number) and not is_heard(votes, number))
-  if unheard > 0 { fail NeedsVotes { painting_count: unheard } }
+  hanging = leaders(class, ratings.estimate(class.paintings.size, class.votes()))
+  painting_count = awaited(class, hanging).size
+  if painting_count > 0 { fail NeedsVotes { painting_count } }
   hanging
 }
 
-// A painting that has never lost may be rated low only because it has had few chances to win.
-pub fn is_heard(votes: [Vote], number: PaintingNumber) -> Bool {
+// Returns the paintings that aren't among `hanging`, but can't be left out yet. A low rating isn't
+// enough, since a painting that has lost only to the favorites may never have met one at the
+// cutoff.
+pub fn awaited(class: Class, hanging: [PaintingNumber]) -> List<PaintingNumber> {
+  votes = class.votes()
+  lost_to = defeats.of(votes)
+  class.entered().filter(number => {
+    not hanging.has(number)
+      and not (is_heard(votes, number) and is_crowded_out(class, betters(lost_to, number), number))
+  })
+}
+
+// Whether the paintings in `ahead` would leave this one no place, even if it beat all the rest.
+pub fn is_crowded_out(class: Class, ahead: Set<PaintingNumber>, number: PaintingNumber) -> Bool {
+  painters_ahead = Set.of(ahead.map(other => class.paintings[other - 1].painter))
+  if not painters_ahead.has(class.paintings[number - 1].painter) {
+    return painters_ahead.size >= places
+  }
+
+  // It isn't its painter's best, so it comes after every entrant's first place.
+  entrants = Set.of(class.entered().map(other => class.paintings[other - 1].painter))
+  entrants.size + (ahead.size - painters_ahead.size) >= places
+}
+
+fn is_heard(votes: [Vote], number: PaintingNumber) -> Bool {
   vote_count(votes, number) >= min_votes and votes.any(vote => vote.loser == number)
 }
 

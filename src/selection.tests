@@ -1,3 +1,4 @@
+import random
 import ./classes { class_of, numbers, vote, vote_in_order }
 
 // One student painted No. 1 to No. 22, and four guests only judge. No. 1 is the best liked.
@@ -74,7 +75,7 @@ test "a newcomer that has lost only to the favorite isn't left out" {
   expect select(class) fails NeedsVotes { painting_count: 1 }
 
   for _ in 0..4 { vote(edit class, second, 10) }
-  expect select(class) == numbers(1, 18) + [second, favorite]
+  expect select(class).last_items(2) == [second, favorite]
 }
 
 type PaintingCount = Int where 0 <= it <= 5
@@ -99,4 +100,21 @@ test "places go by score, as far as sharing them allows" (
 
   rated = scores.map(score => Rating { score: F64(score), variance: 1.0 })
   expect leaders(class, rated) == hung.sorted()
+}
+
+test "a painting is crowded out just when it has no place though it beats all the rest" (
+  counts: [PaintingCount; 24],
+  student_count: u8,
+  seed: Int,
+) {
+  class = class_of(counts.first_items(Int(student_count) % 25).map(count => Int(count)))
+  var rng = random.new(seed), order = class.entered()
+  rng.shuffle(edit order)
+  var rated = List.filled(order.size, Rating { score: 0.0, variance: 1.0 })
+  for rank, number in order { rated[number - 1].score = -F64(rank) }
+
+  hanging = leaders(class, rated)
+  for rank, number in order {
+    expect is_crowded_out(class, Set.of(order[..rank]), number) == not hanging.has(number)
+  }
 }

@@ -89,6 +89,23 @@ fn Term.agreed_round(edit self, lost_share: F64) {
   }
 }
 
+// The class has been getting better, so these are among its best.
+fn Term.enter_late(edit self, count: Int) {
+  for _ in 0..count {
+    @enter()
+    @merits[@merits.size - 1] += 3.0
+  }
+}
+
+fn Term.finish_agreed(edit self, lost_share: F64, limit: Int) {
+  var rounds = 0
+  while (selection.select(@class) catch _ { [] }).is_empty() {
+    expect rounds < limit
+    @agreed_round(lost_share)
+    rounds += 1
+  }
+}
+
 type StudentCount = Int where 6 <= it <= 26
 type OlderCount = Int where 15 <= it <= 60
 type LateCount = Int where 1 <= it <= 8
@@ -108,19 +125,20 @@ test "if the judges agree, the selection is the one that they'd make with every 
   var term = Term { class: class_of(List.filled(student_count, 0)), rng: random.new(seed) }
   for _ in 0..older_count { term.enter() }
   for _ in 0..weeks { term.agreed_round(lost_share) }
-
-  // The class has been getting better.
-  for late in 0..late_count {
-    term.enter()
-    term.merits[older_count + late] += 3.0
-  }
-
-  var rounds = 0
-  while (selection.select(term.class) catch _ { [] }).is_empty() {
-    expect rounds < 60
-    term.agreed_round(lost_share)
-    rounds += 1
-  }
-
+  term.enter_late(late_count)
+  term.finish_agreed(lost_share, limit: 60)
   expect selection.select(term.class) == term.deserving()
+}
+
+// The hardest ordinary case is a small class, with many paintings, whose judges all agree.
+test "late favorites hold up the selection for only a few rounds" {
+  set_time_limit(120s)
+  var term = Term { class: class_of(List.filled(8, 0)), rng: random.new(each(0..60)) }
+  for week in 0..10 {
+    for _ in 0..if week < 5 { 12 } else { 0 } { term.enter() }
+    term.agreed_round(0.0)
+  }
+
+  term.enter_late(4)
+  term.finish_agreed(0.0, limit: 7)
 }

@@ -57,14 +57,13 @@ spec fn may_pair(round: Round, judge: StudentId, i: Int, j: Int) -> Bool {
   }
 }
 
-// Whether votes are wanted only for paintings that haven't had a hearing, and for all of those that
-// would be left out.
-spec fn wants_hearings(votes: [Vote], hanging: [PaintingNumber], prospects: [Prospect]) -> Bool {
+// Whether votes are wanted only for paintings that lack them, and for all that are awaited.
+spec fn wants_hearings(votes: [Vote], awaited: [PaintingNumber], prospects: [Prospect]) -> Bool {
   every prospect in prospects {
     if prospect.votes_wanted == 0 {
-      hanging.has(prospect.number) or had_hearing(votes, prospect.number)
+      not awaited.has(prospect.number)
     } else {
-      not had_hearing(votes, prospect.number)
+      lacks_votes(votes, awaited, prospect.number)
     }
   }
 }
@@ -76,14 +75,9 @@ spec fn is_wanted(prospects: [Prospect], question: Question) -> Bool {
   }
 }
 
-spec fn cannot_help(
-  class: Class,
-  votes: [Vote],
-  hanging: [PaintingNumber],
-  judge: StudentId,
-) -> Bool {
+spec fn cannot_help(class: Class, awaited: [PaintingNumber], judge: StudentId) -> Bool {
   every left: Question {
-    not (left.judge == judge and is_open(class, left) and is_awaited(votes, hanging, left))
+    not (left.judge == judge and is_open(class, left) and is_awaited(awaited, left))
   }
 }
 
@@ -94,7 +88,7 @@ proof fn open_questions_remain(
   round: Round,
   planned: [Question],
   votes: [Vote],
-  hanging: [PaintingNumber],
+  awaited: [PaintingNumber],
   judge: StudentId,
 ) {
   require is_sound(class, judges, round, planned)
@@ -104,9 +98,9 @@ proof fn open_questions_remain(
 
   claim is_served(class, planned, judge)
     or any left: Question { left.judge == judge and may_ask(round, left) }
-  claim if wants_hearings(votes, hanging, round.prospects)
-      and not asks_about_unheard(votes, planned) {
-    cannot_help(class, votes, hanging, judge) or any left: Question {
+  claim if wants_hearings(votes, awaited, round.prospects)
+      and not asks_about_unheard(votes, awaited, planned) {
+    cannot_help(class, awaited, judge) or any left: Question {
       left.judge == judge and may_ask(round, left) and is_wanted(round.prospects, left)
     }
   }
