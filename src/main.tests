@@ -102,7 +102,7 @@ test "the selection is listed, unless a painting would be left out for lack of v
       "select",
       1,
       "no selection yet: 2 paintings would be left out without enough votes, so run another round "
-        + "of ballots",
+        + "of ballots, and add a guest if there are fewer than three judges",
     )
   })
 }
