@@ -10,8 +10,9 @@
 - **May a painting hang without votes?** Here it may, and is rated as average. And one judge may
   give a painting all four of its votes. Stricter rules would make the selection wait more often.
 - **What if a painting can't get its votes?** In a tiny class, or if only its painter comes, nobody
-  may have a pair left for it. The selection then waits for another judge. `select` still says to
-  run another round, and only `ballots` suggests a guest, once every other pair is used up too.
+  may have a pair left for it. The selection then waits for another judge. `select` doesn't know
+  who will come, so it always says to add a guest if there are fewer than three judges. With more,
+  only `ballots` suggests one, once every pair is used up. There's no way to force a selection.
 - **What if more than twenty students enter?** They can't all have a place. Nobody gets two, and
   the twenty students whose best paintings did best get one each.
 - **Must everyone have a second place before anyone has a third?** The spec doesn't say so. Once

@@ -11,10 +11,12 @@ pub const min_votes = 4
 // Some paintings would be left out without a fair hearing. Naming them would give away their rank.
 pub data NeedsVotes { painting_count: Int }
 
+// It takes three judges to be sure that someone may judge each pair.
 pub NeedsVotes is Shown {
   fn text(self) -> Text {
     "no selection yet: {@painting_count.with_noun("painting")} would be left out without enough "
-      + "votes, so run another round of ballots"
+      + "votes, so run another round of ballots, and add a guest if there are fewer than three "
+      + "judges"
   }
 }
 
