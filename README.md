@@ -65,7 +65,9 @@ Each proof is about the calls that finish. That the estimate finishes is only te
 
 **Changes**
 - No command alters a student's name, a painting's painter or title, or a ballot's judge or pair.
-- Only `enter` adds a painting. Only `withdraw` takes one out, and only the one that it's given.
+- Only `join` and `leave` change who is in the class. What they change is only tested.
+- Only `enter` adds a painting. It enters each title that it's given, under the student that it's
+  given, and nothing else. Only `withdraw` takes one out, and only the one that it's given.
 - A choice comes only from `record`, which keeps every one that it's given or else saves nothing. It
   goes only by `erase` of that ballot.
 - These compare the class that a command reads with the one that it hands over to be saved. Reading

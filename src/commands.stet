@@ -1,6 +1,6 @@
 // What each command does to a class, and the text that it prints. Nothing here uses a port.
 import ./class {
-  Ballot, BallotNumber, Class, PaintingNumber, Question, Refusal, StudentId, is_open,
+  Ballot, BallotNumber, Class, Painting, PaintingNumber, Question, Refusal, StudentId, is_open,
 }
 import ./names { Name }
 import ./planner
@@ -39,13 +39,33 @@ pub fn leave(edit class: Class, student: Str) -> Text {
 }
 
 pub fn enter(edit class: Class, student: Str, titles: [Name]) -> Text {
+  claim if succeeds { adds_entries(old class, class, student, titles) }
+
   var report = ""
-  for title in titles {
+  for at, title in titles {
+    invariant adds_entries(old class, class, student, titles[..at])
+
     (number, is_new) = class.enter(student, title)
     report.add("{title} {if is_new { "is" } else { "was already entered as" }} No. {number}.\n")
   }
 
   report
+}
+
+// Each title is entered under this student's name, and nothing else is added.
+pub spec fn adds_entries(was: Class, now: Class, student: Str, titles: [Name]) -> Bool {
+  (every title in titles {
+    any painting in now.paintings { is_entry(now, painting, student, title) }
+  })
+    and every i in was.paintings.size..now.paintings.size {
+      any title in titles { is_entry(now, now.paintings[i], student, title) }
+    }
+}
+
+spec fn is_entry(class: Class, painting: Painting, student: Str, title: Name) -> Bool {
+  not painting.is_withdrawn
+    and names.key(painting.title) == names.key(title)
+    and names.key(class.students[painting.painter].name) == names.key(student)
 }
 
 pub fn withdraw(edit class: Class, number: PaintingNumber) -> Text {

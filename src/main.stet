@@ -63,6 +63,14 @@ fn run(folder: Path, command: Command) -> Text {
       and result == slips.sheet_for(saved, judges, numbers)
   }
 
+  // The ballots are for the judges, the absences and the count that were asked for.
+  claim before commands.ballots(_, named, absent, per_judge) {
+    command is :ballots(judges, options)
+      and named == judges
+      and absent == options.absent
+      and per_judge == options.each
+  }
+
   claim if succeeds and command is :select {
     last storage.decode returned saved and result == commands.select(saved)
   }
@@ -91,9 +99,15 @@ spec fn may_follow(command: Command, was: Class, now: Class) -> Bool {
   keeps_names(was.students, now.students)
     and keeps_paintings(was.paintings, now.paintings)
     and keeps_questions(was.ballots, now.ballots)
-    and (command is :enter(_, _) or now.paintings.size == was.paintings.size)
+    and (command is :join(_) | :leave(_) or now.students == was.students)
+    and enters_as_told(command, was, now)
     and withdraws_as_told(command, was, now)
     and records_as_told(command, was, now)
+}
+
+spec fn enters_as_told(command: Command, was: Class, now: Class) -> Bool {
+  if command is :enter(student, titles) { return commands.adds_entries(was, now, student, titles) }
+  now.paintings.size == was.paintings.size
 }
 
 spec fn withdraws_as_told(command: Command, was: Class, now: Class) -> Bool {
