@@ -17,6 +17,11 @@
   the twenty students whose best paintings did best get one each.
 - **Must everyone have a second place before anyone has a third?** The spec doesn't say so. Once
   every entrant has a place, the rest go by the votes alone.
+- **Can a withdrawal be undone?** Not here. A painting that's withdrawn by mistake has to be entered
+  again, and starts without votes. A painter could use that to shed losses. The alternative is a
+  command that puts it back with its votes.
+- **Can a student have two paintings with one title?** Not here, so that repeating `enter` is safe.
+  A second "Untitled" is given the first one's number, with a message but no error.
 
 ## Rules that must always hold
 1. Nobody judges their own painting.
@@ -33,9 +38,12 @@
 
 ## Other rules that a user would notice
 - Names that have the same words are one student, whatever their case, extra spaces, way of typing
-  an accent or characters that can't be seen. So are titles one painting. "Paul A" and "Paula" are
-  two students, and so are "Mary Ann" and "MaryAnn". Two students with one name need an initial.
+  an accent or characters that can't be seen. Titles are compared in the same way. "Paul A" and
+  "Paula" are two students, and so are "Mary Ann" and "MaryAnn". Two students with one name need an
+  initial.
 - A class.json that breaks rule 1, 2 or 8 is refused by every command, until it's mended by hand.
+  The message doesn't say which entry is at fault.
+- A new name or title needs a character that can be seen.
 - Entering a title that the student has entered already gives its old number, and adds nothing.
 - A withdrawn painting's number isn't used again. Its votes stop counting, for its opponents too.
 - A student who leaves keeps their paintings, their place and their votes. They get ballots only if

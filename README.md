@@ -37,6 +37,7 @@ may run out of pairs first, and then a guest has to join. A class of two usually
 | see every painting and its number | `exhibit list` |
 | give each judge five ballots, and not three | `exhibit ballots --each 5` |
 | skip someone who's away | `exhibit ballots --absent Cy` |
+| skip two, since a name by itself is a judge | `exhibit ballots --absent Cy --absent Bea` |
 | print for just these judges | `exhibit ballots Ann Bea` |
 | add a guest who only judges | `exhibit join "Ms Ito"` |
 | take back a choice that was typed wrongly | `exhibit erase 2` |
@@ -49,7 +50,8 @@ everyone voted, so don't hand it around. The exit code is 1 if the request is re
 selection has to wait, 2 for a wrong command line or trouble with the file, and 3 if output was lost.
 
 ## What's proved
-Each proof is about the calls that finish. That the estimate finishes is only tested.
+Each proof is about the calls that finish. That the estimate and the search for a painting's betters
+finish is only tested.
 
 **Judging**
 - No two students have the same name, in a class that's saved or in a file that's accepted. Which
