@@ -47,7 +47,8 @@ may run out of pairs first, and then a guest has to join. A class of two usually
 
 The class is kept in exhibition/class.json, below the folder that you run it in. That file shows how
 everyone voted, so don't hand it around. The exit code is 1 if the request is refused or the
-selection has to wait, 2 for a wrong command line or trouble with the file, and 3 if output was lost.
+selection has to wait, 2 for a wrong command line or trouble with the file, and 3 if output was
+lost.
 
 ## What's proved
 Each proof is about the calls that finish. That the estimate and the search for a painting's betters
