@@ -1,27 +1,7 @@
 # Notes
 
 ## Open questions about the spec
-- **What protects a new painting at term's end?** The spec doesn't say how many votes are enough.
-  Here a painting can be left out only after 4 votes, and only if the paintings that have beaten it,
-  directly or through others, would leave it no place. Until that's true of every painting that
-  would be left out, there's no selection, and the class votes again. That takes longest where the
-  judges never disagree: in simulated terms, up to six rounds after a late entry. The alternative
-  is to go by the estimate sooner, which can leave out one of the best newcomers.
-- **May a painting hang without votes?** Here it may, and is rated as average. And one judge may
-  give a painting all four of its votes. Stricter rules would make the selection wait more often.
-- **What if a painting can't get its votes?** In a tiny class, or if only its painter comes, nobody
-  may have a pair left for it. The selection then waits for another judge. `select` doesn't know
-  who will come, so it always says to add a guest if there are fewer than three judges. With more,
-  only `ballots` suggests one, once every pair is used up. There's no way to force a selection.
-- **What if more than twenty students enter?** They can't all have a place. Nobody gets two, and
-  the twenty students whose best paintings did best get one each.
-- **Must everyone have a second place before anyone has a third?** The spec doesn't say so. Once
-  every entrant has a place, the rest go by the votes alone.
-- **Can a withdrawal be undone?** Not here. A painting that's withdrawn by mistake has to be entered
-  again, and starts without votes. A painter could use that to shed losses. The alternative is a
-  command that puts it back with its votes.
-- **Can a student have two paintings with one title?** Not here, so that repeating `enter` is safe.
-  A second "Untitled" is given the first one's number, with a message but no error.
+None.
 
 ## Rules that must always hold
 1. Nobody judges their own painting.
@@ -35,6 +15,8 @@
 9. A painting keeps its number, painter and title, and stays entered until it's withdrawn.
 10. A slip shows the saved ballots of the student who is named on it.
 11. A selection that waits comes after more rounds of ballots, unless the judges run out of pairs.
+12. No painting takes a place that another could have had, until it has had four votes.
+13. Withdrawing a painting and at once restoring it leaves the class as it was.
 
 ## Other rules that a user would notice
 - Names that have the same words are one student, whatever their case, extra spaces, way of typing
@@ -44,13 +26,28 @@
 - A class.json that breaks rule 1, 2 or 8 is refused by every command, until it's mended by hand.
   The message doesn't say which entry is at fault.
 - A new name or title needs a character that can be seen.
-- Entering a title that the student has entered already gives its old number, and adds nothing.
-- A withdrawn painting's number isn't used again. Its votes stop counting, for its opponents too.
+- A student's entered paintings have different titles. Entering one again gives its old number, and
+  adds nothing.
+- A withdrawn painting's number isn't given to another. A vote counts only while both its paintings
+  are entered, so `restore` brings votes back, even those that were recorded while it was out.
+- Restoring a painting that's entered prints the same line, and changes nothing. A withdrawn one is
+  refused if its painter has another entered with its title, and the message gives that number.
 - A student who leaves keeps their paintings, their place and their votes. They get ballots only if
   they're named.
+- `ballots` with both named judges and `--absent` is a wrong command line, and saves nothing.
 - Printing ballots again, with nothing changed in between, gives the same slips.
 - A ballot may come back in any week. One that hasn't may be printed again under the same number.
 - Recording the same choice again is skipped. One wrong choice refuses the whole `record` command.
 - A painting without votes is rated as average. An exact tie goes to the one that was entered first.
-- When the selection has to wait, it says how many paintings lack votes, but not which.
+- If more than twenty students enter, the twenty whose best paintings did best get one place each.
+  Once every entrant has a place, the votes alone decide the rest.
+- A painting hangs without four votes only if twenty or fewer are entered, or if it's its painter's
+  only entered painting and twenty or fewer students have one entered. Any other that would hang
+  makes the selection wait. Its place doesn't go to the next painting.
+- One judge may give a painting all four of its votes.
+- When the selection has to wait, it says how many paintings need votes, but not which, nor whether
+  they would hang.
+- A selection can't be forced, however long it waits. `select` doesn't know who will come, so it
+  always says to add a guest if there are fewer than three judges. With more, only `ballots`
+  suggests one, once every pair is used up.
 - `select` doesn't close the term, so later votes or entries can change its list.
