@@ -1,8 +1,10 @@
 // These tests run the real main on a simulated machine.
+import json
 import server/scenarios {
   CommandResult, check_all_or_nothing, check_concurrent, read_file, run_command, start_command,
   write_file,
 }
+import ./classes { numbers, vote }
 
 const saved_file = "exhibition/class.json"
 
@@ -104,6 +106,65 @@ test "the selection is listed, unless a painting would be left out for lack of v
       "no selection yet: 2 paintings would be left out without enough votes, so run another round "
         + "of ballots, and add a guest if there are fewer than three judges",
     )
+  })
+}
+
+// Ann painted No. 1 to No. 21. Bea and Cy have put the first twenty in order, and No. 21 below
+// No. 19. The last two have had only two votes each.
+fn studies() -> Class {
+  var class = Class.new()
+  for name in ["Ann", "Bea", "Cy", "Dee"] { _ = class.join(name) }
+  for number in 1..=21 { _ = class.enter("Ann", "Study {number}") }
+  for (winner, loser) in numbers(1, 19).map(number => (number, number + 1)) + [(1, 3), (19, 21)] {
+    for _ in 0..2 { vote(edit class, winner, loser) }
+  }
+
+  class
+}
+
+// Every study has had four votes, and then No. 22 was entered and beat these.
+fn studies_and_late_entry(painter: Str, beaten: [Int]) -> Class {
+  var class = studies()
+  vote(edit class, 20, 21)
+  vote(edit class, 21, 20)
+  _ = class.enter(painter, "Late")
+  for loser in beaten { vote(edit class, 22, loser) }
+  class
+}
+
+fn selection_with_late_entry(painter: Str) -> Text {
+  "The exhibition: 20 paintings, in the order they were entered\n\n"
+    + numbers(1, 19).map(number => "No. {number}: Study {number}, by Ann\n").join("")
+    + "No. 22: Late, by {painter}\n"
+}
+
+fn with_class(class: Class, scene: fn()) {
+  with_tool(() => {
+    write_file(saved_file, json.encode(class))
+    scene()
+  })
+}
+
+fn expect_wait(shortage: Str) {
+  expect_error(
+    "select",
+    1,
+    "no selection yet: {shortage}, so run another round of ballots, and add a guest if there are "
+      + "fewer than three judges",
+  )
+}
+
+test "a painting that's handed in last takes no place until it has had four votes" with scenarios {
+  beaten = [10, 10, 11].first_items(each(0..4))
+  with_class(
+    studies_and_late_entry("Ann", beaten),
+    () => expect_wait("1 painting needs more votes"),
+  )
+}
+
+test "a student's only painting needs no votes, if every student can have a place" with scenarios {
+  with_class(studies_and_late_entry("Dee", []), () => {
+    expect output_of("select") == selection_with_late_entry("Dee")
   })
 }
 
