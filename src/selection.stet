@@ -46,6 +46,16 @@ pub fn select(class: Class) -> List<PaintingNumber> {
   hanging
 }
 
+// No painting takes a place that another could have had, until it has had four votes. One that
+// hangs on fewer would hang however the paintings were rated.
+pub proof fn no_place_is_taken_unjudged(class: Class, rated: [Rating]) {
+  claim if select(class) returns hanging and leaders(class, rated) returns otherwise {
+    every number in hanging {
+      had_four_votes(class.votes(), number) or otherwise.has(number)
+    }
+  }
+}
+
 // Returns the paintings that aren't among `hanging`, but can't be left out yet. A low rating isn't
 // enough, since a painting that has lost only to the favorites may never have met one at the
 // cutoff.
@@ -123,8 +133,11 @@ fn allot(paintings: [Painting], ranked: [PaintingNumber]) -> List<PaintingNumber
 }
 
 pub spec fn had_hearing(votes: [Vote], number: PaintingNumber) -> Bool {
+  had_four_votes(votes, number) and any vote in votes { vote.loser == number }
+}
+
+spec fn had_four_votes(votes: [Vote], number: PaintingNumber) -> Bool {
   votes.count(vote => vote.winner == number or vote.loser == number) >= 4
-    and any vote in votes { vote.loser == number }
 }
 
 spec fn is_rising(numbers: [PaintingNumber]) -> Bool {

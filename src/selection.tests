@@ -118,3 +118,36 @@ test "a painting is crowded out just when it has no place though it beats all th
     expect is_crowded_out(class, Set.of(order[..rank]), number) == not hanging.has(number)
   }
 }
+
+fn hangs_if_rated_last(class: Class, number: PaintingNumber) -> Bool {
+  var rated = List.filled(class.paintings.size, Rating { score: 0.0, variance: 1.0 })
+  rated[number - 1].score = -1.0
+  leaders(class, rated).has(number)
+}
+
+type FewPaintings = Int where 1 <= it <= 3
+type WithdrawalCount = Int where 0 <= it <= 6
+type VoteCount = Int where 0 <= it <= 100
+
+test "a leader waits for its four votes just when it wouldn't hang if it were rated last" (
+  counts: [FewPaintings; 23],
+  withdrawals: WithdrawalCount,
+  vote_total: VoteCount,
+  seed: Int,
+) {
+  entries = counts.first_items(each(10, 11, 20, 21, 23)).map(count => Int(count))
+  var class = class_of(entries + List.filled(12, 0)), rng = random.new(seed)
+  for _ in 0..vote_total {
+    pair = rng.sample(class.entered(), 2)
+    vote(edit class, pair[0], pair[1])
+  }
+
+  for number in rng.sample(class.entered(), withdrawals) { class.withdraw(number) }
+  votes = class.votes()
+  hanging = leaders(class, ratings.estimate(class.paintings.size, votes))
+  waiting = awaited(class, hanging)
+  for number in hanging {
+    count = votes.count(cast => cast.winner == number or cast.loser == number)
+    expect waiting.has(number) == (count < 4 and not hangs_if_rated_last(class, number))
+  }
+}
