@@ -28,7 +28,8 @@ Type in what comes back as BALLOT=PAINTING, and at term's end ask for the list:
     exhibit select
 
 `select` won't leave a painting out until it has had four votes, and the paintings that have beaten
-it, directly or through others, would leave it no place. If it says that votes are lacking, run
+it, directly or through others, would leave it no place. Nor will it hang one on fewer than four
+votes, unless that one would hang even if it were rated last. If it says that votes are needed, run
 another round of ballots. That can be on the same evening. If the class is very small, its judges
 may run out of pairs first, and then a guest has to join. A class of two usually needs one.
 
@@ -82,7 +83,10 @@ finish is only tested.
 - Every painting that's left out has had at least four votes, lost at least one, and been found to
   be crowded out by its betters. Those are exactly the paintings that have beaten it, directly or
   through others. The count of the places that they would take is only tested.
-- The selection waits for nothing else.
+- Every painting that hangs has had at least four votes, unless twenty or fewer are entered, or it's
+  its painter's only entry and twenty or fewer students have one. Such a painting would hang however
+  the paintings were rated.
+- The selection waits for nothing else. The count in its message is only tested.
 - While it waits, every round asks about a painting that it's waiting for, or one that lacks four
   votes or a loss, unless the judges who are there have run out of pairs on one that it's waiting
   for. How soon it comes is only tested.

@@ -1,6 +1,6 @@
 // Plays on from a selection that waits, with judges who see only what's printed.
 import random
-import ./classes { class_of }
+import ./classes { class_of, numbers, vote_in_order }
 import ./ratings
 
 // How a judge chooses. Agreeing leaves paintings unbeaten for longest, and so does spite.
@@ -129,11 +129,22 @@ test "a selection comes within a few rounds of the fewest that could give everyt
   evening.finish((2 * paintings_each).ceil_div(3) + extra_rounds)
 }
 
+test "one round ends the wait for a late entry that would hang" {
+  var class = class_of([22, 0, 0, 0, 0])
+  vote_in_order(edit class, numbers(1, 22).reversed())
+  _ = class.enter("Student 0", "Late")
+  expect select(class) fails selection.NeedsVotes { painting_count: 1 }
+
+  var evening = Evening { class, taste: :newest, per_judge: 1, rng: random.new(0) }
+  evening.round()
+  expect selection.select(evening.class) == numbers(4, 23)
+}
+
 test "a student who is alone, or who has all but two paintings, needs a guest" {
   var alone = class_of([21])
   expect ballots(edit alone, [], [], 3) fails :nothing_to_ask
 
-  // Both of the second student's paintings have had their only pair, and the loser is left out.
+  // Both of the second student's paintings have had their only pair, so neither has four votes.
   var evening = Evening {
     class: class_of([38, 2]),
     taste: :coin,
@@ -143,7 +154,7 @@ test "a student who is alone, or who has all but two paintings, needs a guest" {
 
   evening.round()
   expect ballots(edit evening.class, [], [], 3) fails :nothing_to_ask
-  expect select(evening.class) fails selection.NeedsVotes { painting_count: 1 }
+  expect select(evening.class) fails selection.NeedsVotes { painting_count: 2 }
   evening.per_judge = 3
   evening.finish(2)
 }

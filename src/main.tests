@@ -100,12 +100,9 @@ test "the selection is listed, unless a painting would be left out for lack of v
       == "The exhibition: 3 paintings, in the order they were entered\n\n"
         + "No. 1: Heron, by Ann\nNo. 2: Pears, by Bea\nNo. 3: Fog, by Cy\n"
     _ = output_of("enter Ann a b c d e f g h i j k l m n o p q r s")
-    expect_error(
-      "select",
-      1,
-      "no selection yet: 2 paintings would be left out without enough votes, so run another round "
-        + "of ballots, and add a guest if there are fewer than three judges",
-    )
+
+    // Eighteen of Ann's would hang, and two would be left out.
+    expect_wait("20 paintings need more votes")
   })
 }
 

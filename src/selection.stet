@@ -1,22 +1,23 @@
 // Decides which paintings hang.
-import ./class { Class, Painting, PaintingNumber, Vote }
+part proofs/selection
+
+import ./class { Class, Painting, PaintingNumber, StudentId, Vote }
 import ./defeats { betters }
 import ./ratings { Rating }
 
 pub const places = 20
 
-// A painting can't be left out on fewer votes than this.
+// A painting can't be left out, or take a place from another, on fewer votes than this.
 pub const min_votes = 4
 
-// Some paintings would be left out without a fair hearing. Naming them would give away their rank.
+// Some paintings haven't had a fair hearing. Naming them would give away their rank.
 pub data NeedsVotes { painting_count: Int }
 
 // It takes three judges to be sure that someone may judge each pair.
 pub NeedsVotes is Shown {
   fn text(self) -> Text {
-    "no selection yet: {@painting_count.with_noun("painting")} would be left out without enough "
-      + "votes, so run another round of ballots, and add a guest if there are fewer than three "
-      + "judges"
+    "no selection yet: {@painting_count.with_noun("painting needs", "paintings need")} more votes, "
+      + "so run another round of ballots, and add a guest if there are fewer than three judges"
   }
 }
 
@@ -30,14 +31,17 @@ pub fn select(class: Class) -> List<PaintingNumber> {
   claim if succeeds { is_rising(result) }
   claim if succeeds { is_shared_fairly(class.paintings, class.entered(), result) }
 
-  // No painting is left out for lack of votes, and that's the only reason to wait.
+  // No painting wins or loses a place for lack of votes, and that's the only reason to wait.
   spec votes = class.votes()
   spec leading = leaders(class, ratings.estimate(class.paintings.size, votes))
   claim if succeeds { result == leading }
   claim succeeds == every number in class.entered() {
-    leading.has(number)
-      or (had_hearing(votes, number)
-        and is_crowded_out(class, betters(defeats.of(votes), number), number))
+    if leading.has(number) {
+      had_four_votes(votes, number) or is_sure_of_place(class, number)
+    } else {
+      had_hearing(votes, number)
+        and is_crowded_out(class, betters(defeats.of(votes), number), number)
+    }
   }
 
   hanging = leaders(class, ratings.estimate(class.paintings.size, class.votes()))
@@ -53,19 +57,35 @@ pub proof fn no_place_is_taken_unjudged(class: Class, rated: [Rating]) {
     every number in hanging {
       had_four_votes(class.votes(), number) or otherwise.has(number)
     }
+  } by {
+    sure_paintings_hang(class, class.entered(), leaders(class, rated))
   }
 }
 
-// Returns the paintings that aren't among `hanging`, but can't be left out yet. A low rating isn't
-// enough, since a painting that has lost only to the favorites may never have met one at the
-// cutoff.
+// Returns the paintings among `hanging` that can't hang yet, and the others that can't be left out
+// yet. A low rating isn't enough, since a painting that has lost only to the favorites may never
+// have met one at the cutoff.
 pub fn awaited(class: Class, hanging: [PaintingNumber]) -> List<PaintingNumber> {
   votes = class.votes()
   lost_to = defeats.of(votes)
   class.entered().filter(number => {
-    not hanging.has(number)
-      and not (is_heard(votes, number) and is_crowded_out(class, betters(lost_to, number), number))
+    if hanging.has(number) {
+      vote_count(votes, number) < min_votes and not is_sure_of_place(class, number)
+    } else {
+      not (is_heard(votes, number) and is_crowded_out(class, betters(lost_to, number), number))
+    }
   })
+}
+
+// Whether this entered painting would hang even if it were rated last.
+fn is_sure_of_place(class: Class, number: PaintingNumber) -> Bool {
+  claim result
+    == (class.entered().size <= 20 or (is_only_entry(class, number) and entrants(class).size <= 20))
+
+  entered = class.entered()
+  painter = class.paintings[number - 1].painter
+  is_alone = entered.all(other => other == number or class.paintings[other - 1].painter != painter)
+  entered.size <= places or (is_alone and entrant_count(class) <= places)
 }
 
 // Whether the paintings in `ahead` would leave this one no place, even if it beat all the rest.
@@ -76,8 +96,21 @@ pub fn is_crowded_out(class: Class, ahead: Set<PaintingNumber>, number: Painting
   }
 
   // It isn't its painter's best, so it comes after every entrant's first place.
-  entrants = Set.of(class.entered().map(other => class.paintings[other - 1].painter))
-  entrants.size + (ahead.size - painters_ahead.size) >= places
+  entrant_count(class) + (ahead.size - painters_ahead.size) >= places
+}
+
+fn entrant_count(class: Class) -> Int {
+  claim result == entrants(class).size
+
+  painters = Set.of(class.entered().map(number => class.paintings[number - 1].painter))
+  prove every index, painting in class.paintings {
+    painting.is_withdrawn or (class.entered().has(index + 1) and painters.has(painting.painter))
+  }
+
+  prove every id: Int { painters.has(id) == has_entry(class, id) }
+  proof pigeonhole(painters.keys(), id => id, entrants(class))
+  proof pigeonhole(entrants(class), id => id, painters.keys())
+  painters.size
 }
 
 fn is_heard(votes: [Vote], number: PaintingNumber) -> Bool {
@@ -138,6 +171,25 @@ pub spec fn had_hearing(votes: [Vote], number: PaintingNumber) -> Bool {
 
 spec fn had_four_votes(votes: [Vote], number: PaintingNumber) -> Bool {
   votes.count(vote => vote.winner == number or vote.loser == number) >= 4
+}
+
+// The students who are owed a place. One whose paintings are all withdrawn isn't among them.
+spec fn entrants(class: Class) -> [StudentId] {
+  claim result.all_distinct(id => id) and every id: Int { result.has(id) == has_entry(class, id) }
+
+  range_list(0, class.students.size).filter(id => has_entry(class, id))
+}
+
+spec fn has_entry(class: Class, student: StudentId) -> Bool {
+  any painting in class.paintings { painting.painter == student and not painting.is_withdrawn }
+}
+
+spec fn is_only_entry(class: Class, number: PaintingNumber) -> Bool {
+  every index, other in class.paintings {
+    index + 1 == number
+      or other.is_withdrawn
+      or not same_painter(class.paintings, index + 1, number)
+  }
 }
 
 spec fn is_rising(numbers: [PaintingNumber]) -> Bool {

@@ -11,7 +11,7 @@ fn crowded_class() -> Class {
 test "if there's room for everything, no votes are needed" {
   expect select(class_of([])).is_empty()
   expect select(class_of([15, 5])) == numbers(1, 20)
-  expect select(class_of([15, 6])) fails NeedsVotes { painting_count: 1 }
+  expect select(class_of([15, 6])) fails NeedsVotes { painting_count: 21 }
 }
 
 test "the least liked student has a place before the favorite has a twentieth" {

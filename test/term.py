@@ -70,6 +70,10 @@ class Term:
         assert len({self.painter[n] for n in hung}) == min(20, len(entrants)), hung
         for number in self.painter.keys() - hung:
             assert self.votes[number] >= 4 and self.losses[number] >= 1, number
+        entries = collections.Counter(self.painter.values())
+        for number in hung:
+            is_owed = entries[self.painter[number]] == 1 and len(entrants) <= 20
+            assert self.votes[number] >= 4 or is_owed, number
 
 
 def ordinary_term():
@@ -83,7 +87,7 @@ def ordinary_term():
     # More newcomers than there are places can't all hang, so the selection has to wait for them.
     term.enter(term.students[0], 21)
     waiting = term.run("select", allowed=(1,))
-    assert waiting.stdout == "" and "without enough votes" in waiting.stderr
+    assert waiting.stdout == "" and "paintings need more votes" in waiting.stderr
     for _ in range(5):
         term.week(3)
     term.finish()
