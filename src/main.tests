@@ -217,6 +217,16 @@ test "ballots go to those who are there" with scenarios {
   })
 }
 
+const mixed_attendance =
+  "put --absent before each absent name, or else name only the judges (see --help)"
+
+test "a second absentee isn't taken for the only judge" with scenarios {
+  with_small_class(() => {
+    for command in ["join Dee", "enter Ann Reeds"] { _ = output_of(command) }
+    expect_error("ballots --absent Cy Bea", 2, mixed_attendance)
+  })
+}
+
 test "a choice is remembered, and counts once" with scenarios {
   with_ballots(() => {
     expect output_of("record 1=2 1=2 3=1") == "Recorded 1 choice, and skipped 2 recorded before.\n"
