@@ -1,5 +1,6 @@
 // These tests run the real main on a simulated machine.
 import json
+import random
 import server/scenarios {
   CommandResult, check_all_or_nothing, check_concurrent, read_file, run_command, start_command,
   write_file,
@@ -224,6 +225,36 @@ test "a second absentee isn't taken for the only judge" with scenarios {
   with_small_class(() => {
     for command in ["join Dee", "enter Ann Reeds"] { _ = output_of(command) }
     expect_error("ballots --absent Cy Bea", 2, mixed_attendance)
+  })
+}
+
+type Seat = Int where 0 <= it <= 3
+type Mentions = List<(Seat, Bool)> where 1 <= it.size <= 3
+
+test "the names on a command line are all of judges or all of absentees, or it's refused" (
+  mentions: Mentions,
+  seed: Int,
+) with scenarios {
+  students: List<Text> = ["Ann", "Bea", "Cy", "Dee"]
+  var words: List<Text> = ["--each 2"], rng = random.new(seed)
+  for (seat, is_absent) in mentions {
+    prefix = if not is_absent { "" } else if rng.chance(0.5) { "--absent " } else { "--absent=" }
+    words.push("{prefix}{students[seat]}")
+  }
+
+  rng.shuffle(edit words)
+  command = "ballots {words.join(" ")}"
+  typed = mentions.map(((seat, _)) => students[seat])
+  absent_count = mentions.count(((_, is_absent)) => is_absent)
+  with_small_class(() => {
+    _ = output_of("join Dee")
+    if absent_count == 0 {
+      expect judges_in(output_of(command)) == students.filter(name => typed.has(name))
+    } else if absent_count == mentions.size {
+      expect judges_in(output_of(command)) == students.filter(name => not typed.has(name))
+    } else {
+      expect_error(command, 2, mixed_attendance)
+    }
   })
 }
 
