@@ -38,8 +38,8 @@ may run out of pairs first, and then a guest has to join. A class of two usually
 | see every painting and its number | `exhibit list` |
 | give each judge five ballots, and not three | `exhibit ballots --each 5` |
 | skip someone who's away | `exhibit ballots --absent Cy` |
-| skip two, since a name by itself is a judge | `exhibit ballots --absent Cy --absent Bea` |
-| print for just these judges | `exhibit ballots Ann Bea` |
+| skip two, with `--absent` before each | `exhibit ballots --absent Cy --absent Bea` |
+| print for just these judges, without `--absent` | `exhibit ballots Ann Bea` |
 | add a guest who only judges | `exhibit join "Ms Ito"` |
 | take back a choice that was typed wrongly | `exhibit erase 2` |
 | take a painting out | `exhibit withdraw 3` |

@@ -14,6 +14,8 @@ data Options {
   folder: cli.File?,  // where the class is kept (default: exhibition)
   command: Command,
 }
+  where not names_judges_and_absentees(command),
+    "put --absent before each absent name, or else name only the judges"
 
 type Command =
   | join(names: Names)  // add students, or guests who only judge
@@ -40,6 +42,11 @@ type NewName = Name where not names.key(it).is_empty(), "can't be blank"
 
 Options is cli.Cli { folder as "--folder DIR", command as "COMMAND" }
 BallotOptions is cli.Cli { each as "--each N", absent as "--absent NAME" }
+
+// In `--absent Cy Bea`, Bea would be read as the only judge.
+fn names_judges_and_absentees(command: Command) -> Bool {
+  command is :ballots(judges, options) and not judges.is_empty() and not options.absent.is_empty()
+}
 
 // So the claims on `run` cover all that's saved.
 claim never uses files except [run]
