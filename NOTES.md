@@ -1,7 +1,10 @@
 # Notes
 
 ## Open questions about the spec
-None.
+- **Should a file be refused if a student has two entered paintings with one title?** It can come
+  from editing by hand, or from an early build that let titles differ by a character that can't be
+  seen. It's still read. But if one of the two is withdrawn, `restore` refuses it as the ticket says,
+  so rule 13 fails for that pair until a title is changed in the file.
 
 ## Rules that must always hold
 1. Nobody judges their own painting.
@@ -16,7 +19,7 @@ None.
 10. A slip shows the saved ballots of the student who is named on it.
 11. A selection that waits comes after more rounds of ballots, unless the judges run out of pairs.
 12. No painting takes a place that another could have had, until it has had four votes.
-13. Withdrawing a painting and at once restoring it leaves the class as it was.
+13. Withdrawing an entered painting and at once restoring it leaves the class as it was.
 
 ## Other rules that a user would notice
 - Names that have the same words are one student, whatever their case, extra spaces, way of typing

@@ -43,6 +43,7 @@ may run out of pairs first, and then a guest has to join. A class of two usually
 | add a guest who only judges | `exhibit join "Ms Ito"` |
 | take back a choice that was typed wrongly | `exhibit erase 2` |
 | take a painting out | `exhibit withdraw 3` |
+| put it back, with its number and its votes | `exhibit restore 3` |
 | stop someone's ballots until they join again | `exhibit leave Cy` |
 | keep another class or term | `exhibit --folder spring join Ann` |
 
@@ -71,7 +72,10 @@ finish is only tested.
 - No command alters a student's name, a painting's painter or title, or a ballot's judge or pair.
 - Only `join` and `leave` change who is in the class. What they change is only tested.
 - Only `enter` adds a painting. It enters each title that it's given, under the student that it's
-  given, and nothing else. Only `withdraw` takes one out, and only the one that it's given.
+  given, and nothing else. Only `withdraw` takes one out, and only `restore` puts one back. Each
+  acts on just the one that it's given.
+- No command gives a student two entered paintings with one title. Unless a file came with two like
+  that, withdrawing an entered painting and at once restoring it leaves the class as it was.
 - A choice comes only from `record`, which keeps every one that it's given or else saves nothing. It
   goes only by `erase` of that ballot.
 - These compare the class that a command reads with the one that it hands over to be saved. Reading

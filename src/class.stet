@@ -56,9 +56,14 @@ pub type Class {
   claim every method { keeps_names(old @students, @students) }
   claim every method { keeps_paintings(old @paintings, @paintings) }
 
-  // Only `withdraw` takes a painting out, and only `enter` puts one in.
-  claim every method except [withdraw] { keeps_entries(old @paintings, @paintings) }
+  // Only `withdraw` takes a painting out, only `restore` puts it back, and only `enter` adds one.
+  claim every method except [withdraw, restore] { keeps_entries(old @paintings, @paintings) }
   claim every method except [enter] { @paintings.size == old @paintings.size }
+
+  // A student's entered paintings have different titles, unless a file came with two the same.
+  claim every method {
+    not has_distinct_titles(old @paintings) or has_distinct_titles(@paintings)
+  }
 
 // The rules on judging as a student would put them: by name, and not by position.
 pub proof fn judging_is_fair_by_name(class: Class) {
@@ -96,6 +101,18 @@ pub spec fn keeps_paintings(was: [Painting], now: [Painting]) -> Bool {
 
 spec fn keeps_entries(was: [Painting], now: [Painting]) -> Bool {
   was.size <= now.size and every i in 0..was.size { now[i].is_withdrawn == was[i].is_withdrawn }
+}
+
+spec fn has_distinct_titles(paintings: [Painting]) -> Bool {
+  every i, a in paintings {
+    every j, b in paintings { i == j or a.is_withdrawn or not holds_title_of(b, a) }
+  }
+}
+
+spec fn holds_title_of(other: Painting, painting: Painting) -> Bool {
+  not other.is_withdrawn
+    and other.painter == painting.painter
+    and names.key(other.title) == names.key(painting.title)
 }
 
 pub Class is Json { is_saved = true }
@@ -143,6 +160,7 @@ pub proof fn reads_back(class: Class) { claim Class.from_stand_in(class.stand_in
 pub type Refusal =
   | unknown_student(Text)
   | unknown_painting(PaintingNumber)
+  | title_taken(PaintingNumber)
   | unknown_ballot(BallotNumber)
   | not_on_ballot(ballot: BallotNumber, painting: PaintingNumber)
   | answered_otherwise(BallotNumber)
@@ -153,6 +171,8 @@ pub Refusal is Shown {
     match self {
       :unknown_student(name) => "{name} hasn't joined the class"
       :unknown_painting(painting) => "there's no painting No. {painting}"
+      :title_taken(painting) =>
+        "No. {painting} is entered with the same painter and title, so withdraw that first"
       :unknown_ballot(ballot) => "there's no ballot {ballot}"
       :not_on_ballot(ballot, painting) => "No. {painting} isn't on ballot {ballot}"
       :answered_otherwise(ballot) =>
@@ -208,15 +228,19 @@ pub fn Class.enter(edit self, student: Str, title: Name) -> (PaintingNumber, Boo
   claim if succeeds { @paintings.size == old @paintings.size + Int(result.1) }
 
   painter = @student_named(student)
-  earlier = @paintings.find_where(painting => {
+  if @find_entry(painter, title) is some(number) { return (number, false) }
+  @paintings.push(Painting { painter, title })
+  (@paintings.size, true)
+}
+
+fn Class.find_entry(self, painter: StudentId, title: Str) -> PaintingNumber? {
+  index = try @paintings.find_where(painting => {
     painting.painter == painter
       and not painting.is_withdrawn
       and names.is_same(painting.title, title)
   })
 
-  if earlier is some(index) { return (index + 1, false) }
-  @paintings.push(Painting { painter, title })
-  (@paintings.size, true)
+  index + 1
 }
 
 pub fn Class.withdraw(edit self, number: PaintingNumber) {
@@ -227,6 +251,40 @@ pub fn Class.withdraw(edit self, number: PaintingNumber) {
 
   if not (1 <= number <= @paintings.size) { fail Refusal.unknown_painting(number) }
   @paintings[number - 1].is_withdrawn = true
+}
+
+// Puts a withdrawn painting back. Its ballots were kept, so its votes count again.
+pub fn Class.restore(edit self, number: PaintingNumber) {
+  claim succeeds
+    == ((old @paintings).get(number - 1) is some(painting)
+      and not (painting.is_withdrawn
+        and any other in old @paintings { holds_title_of(other, painting) }))
+  claim if succeeds {
+    every index, painting in old @paintings {
+      @paintings[index].is_withdrawn == (painting.is_withdrawn and index + 1 != number)
+    }
+  }
+
+  claim if fails { identical(self, old self) }
+  claim if fails :title_taken(other) {
+    holds_title_of(@paintings[other - 1], @paintings[number - 1])
+  }
+
+  if not (1 <= number <= @paintings.size) { fail Refusal.unknown_painting(number) }
+  Painting { painter, title, is_withdrawn } = @paintings[number - 1]
+  if is_withdrawn and @find_entry(painter, title) is some(other) { fail Refusal.title_taken(other) }
+  @paintings[number - 1].is_withdrawn = false
+}
+
+// Withdrawing a painting and at once restoring it leaves the class as it was. This is only for its
+// claim, since a lemma can't make calls that edit.
+pub fn restore_undoes_withdraw(class: Class, number: PaintingNumber) -> Bool {
+  claim if class.is_entered(number) and has_distinct_titles(class.paintings) { succeeds and result }
+
+  var changed = copy class
+  changed.withdraw(number)
+  changed.restore(number)
+  changed == class
 }
 
 pub fn Class.is_entered(self, number: PaintingNumber) -> Bool {

@@ -44,6 +44,19 @@ test "a withdrawn painting's votes don't count, even if they come back late" {
   expect class.votes() == [Vote { winner: 2, loser: 1 }]
 }
 
+test "a restored painting's votes count again, except against one that's still withdrawn" {
+  var class = small_class()
+  _ = class.record(class.issue(Question.of(cy, 1, 3)), 1)
+  late = class.issue(Question.of(cy, 2, 3))
+  for number in [1, 3] { class.withdraw(number) }
+  _ = class.record(late, 3)
+
+  class.restore(3)
+  expect class.votes() == [Vote { winner: 3, loser: 2 }]
+  class.restore(1)
+  expect class.votes() == [Vote { winner: 1, loser: 3 }, Vote { winner: 3, loser: 2 }]
+}
+
 test "a mistyped choice is refused" {
   var class = small_class()
   ballot = class.issue(Question.of(cy, 1, 3))

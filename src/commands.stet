@@ -73,6 +73,11 @@ pub fn withdraw(edit class: Class, number: PaintingNumber) -> Text {
   "Withdrew {caption(class, number)}"
 }
 
+pub fn restore(edit class: Class, number: PaintingNumber) -> Text {
+  class.restore(number)
+  "Restored {caption(class, number)}"
+}
+
 pub fn list(class: Class) -> Text {
   claim result == captions_for(class, class.entered())
 

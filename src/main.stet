@@ -22,6 +22,7 @@ type Command =
   | leave(name: Name)  // stop printing ballots for someone, until they join again
   | enter(student: Name, titles: Names)  // enter a student's paintings, and number them
   | withdraw(painting: Int)  // take a painting out
+  | restore(painting: Int)  // put a withdrawn painting back, with its votes
   | list  // list the paintings
   | ballots(judges: List<Name>, BallotOptions)  // print ballots for everyone, or for these judges
   | record(choices: Choices)  // add returned ballots, each as BALLOT=PAINTING
@@ -92,6 +93,7 @@ fn run(folder: Path, command: Command) -> Text {
       storage.change(folder, (edit class) => { commands.enter(edit class, student, titles) })
     :withdraw(number) =>
       storage.change(folder, (edit class) => commands.withdraw(edit class, number))
+    :restore(number) => storage.change(folder, (edit class) => commands.restore(edit class, number))
     :list => commands.list(storage.load(folder))
     :ballots(judges, options) => storage.change(folder, (edit class) => {
       commands.ballots(edit class, judges, options.absent, options.each)
@@ -120,8 +122,9 @@ spec fn enters_as_told(command: Command, was: Class, now: Class) -> Bool {
 spec fn withdraws_as_told(command: Command, was: Class, now: Class) -> Bool {
   every index, painting in now.paintings {
     was_withdrawn = was.paintings.get(index) is some(earlier) and earlier.is_withdrawn
-    is_named = command is :withdraw(number) and number == index + 1
-    painting.is_withdrawn == (was_withdrawn or is_named)
+    is_taken_out = command is :withdraw(number) and number == index + 1
+    is_put_back = command is :restore(number) and number == index + 1
+    painting.is_withdrawn == (is_taken_out or (was_withdrawn and not is_put_back))
   }
 }
 

@@ -166,6 +166,65 @@ test "a student's only painting needs no votes, if every student can have a plac
   })
 }
 
+test "a restored painting has its number and its votes, and so its place" with scenarios {
+  var class = studies_and_late_entry("Ann", [10, 10, 11, 11])
+  class.withdraw(22)
+  with_class(class, () => {
+    expect output_of("restore 22") == "Restored No. 22: Late, by Ann\n"
+    expect output_of("select") == selection_with_late_entry("Ann")
+  })
+}
+
+test "restoring undoes a withdrawal, and doing it again changes nothing" with scenarios {
+  with_ballots(() => {
+    before = read_file(saved_file)
+    _ = output_of("withdraw 2")
+    for _ in 0..2 {
+      expect output_of("restore 2") == "Restored No. 2: Pears, by Bea\n"
+      expect read_file(saved_file) == before
+    }
+
+    for number in [Int.min_value(), 0, 4] {
+      expect_error("restore {number}", 1, "there's no painting No. {number}; nothing was changed")
+    }
+  })
+}
+
+test "a painting isn't restored while its painter has another with its title" with scenarios {
+  with_tool(() => {
+    for command in [
+      "join Ann Bea Cy Dee",
+      "enter Ann Heron",
+      "enter Bea Heron",
+      "withdraw 1",
+      "enter Ann heron",
+    ] {
+      _ = output_of(command)
+    }
+
+    expect_error(
+      "restore 1",
+      1,
+      "No. 3 is entered with the same painter and title, so withdraw that first; nothing was changed",
+    )
+
+    _ = output_of("withdraw 3")
+    expect output_of("restore 1") == "Restored No. 1: Heron, by Ann\n"
+  })
+}
+
+test "an entered painting can be restored even if the file gives its title to another"
+    with scenarios {
+  with_small_class(() => {
+    _ = output_of("enter Ann Reeds")
+    saved = (read_file(saved_file) else panic("the class was saved")).replace("Reeds", "Heron")
+    write_file(saved_file, saved)
+    number = each(1, 4)
+    expect output_of("restore {number}") == "Restored No. {number}: Heron, by Ann\n"
+    expect read_file(saved_file) == saved
+  })
+}
+
 test "each student gets a slip, which is the same if it's printed again" with scenarios {
   with_small_class(() => {
     expected = """
@@ -361,6 +420,7 @@ table Sample | arguments: Str {
   enter      | "enter Ann Reeds Dusk"
   leave      | "leave Cy"
   withdraw   | "withdraw 3"
+  restore    | "restore 4"
   ballots    | "ballots"
   record     | "record 1=2 2=3"
   contradict | "record 1=3"
@@ -368,11 +428,19 @@ table Sample | arguments: Str {
   list       | "list"
 }
 
+// No. 4 is withdrawn, and has a title that the sample of `enter` uses too.
+fn with_withdrawal(scene: fn()) {
+  with_ballots(() => {
+    for command in ["enter Ann Reeds", "withdraw 4"] { _ = output_of(command) }
+    scene()
+  })
+}
+
 test "two commands at once act as if one ran after the other" (first: Sample, second: Sample)
     with scenarios {
-  with_ballots(() => check_concurrent(first.arguments, second.arguments))
+  with_withdrawal(() => check_concurrent(first.arguments, second.arguments))
 }
 
 test "whatever fails, the class is the old one or the new one" (command: Sample) with scenarios {
-  with_ballots(() => check_all_or_nothing(command.arguments))
+  with_withdrawal(() => check_all_or_nothing(command.arguments))
 }
