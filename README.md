@@ -14,6 +14,8 @@ Build it with `stet release -o out/exhibit`, and put out/ on your PATH.
     exhibit enter Cy Fog
     exhibit ballots > slips.txt              # each week: print this, and cut it up
 
+A student's entered paintings have different titles, so for a second "Untitled", type "Untitled 2".
+
 A slip looks like this:
 
     For Bea: which should hang? Circle one on each line.
@@ -86,7 +88,12 @@ finish is only tested.
 - If anyone has two places, everyone who has a painting entered has one.
 - Every painting that's left out has had at least four votes, lost at least one, and been found to
   be crowded out by its betters. Those are exactly the paintings that have beaten it, directly or
-  through others. The count of the places that they would take is only tested.
+  through others.
+- If none of its betters is by its own painter, a painting is crowded out just when twenty students
+  have one among them. Otherwise it's crowded out just when its betters, apart from one for each of
+  their painters, would fill the places that are left once every entrant has one. A student whose
+  paintings are all withdrawn isn't an entrant. That these counts match the way that places are
+  given out is only tested.
 - Every painting that hangs has had at least four votes, unless twenty or fewer are entered, or it's
   its painter's only entry and twenty or fewer students have one. Such a painting would hang however
   the paintings were rated.

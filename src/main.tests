@@ -166,6 +166,14 @@ test "a student's only painting needs no votes, if every student can have a plac
   })
 }
 
+test "a student whose paintings are all withdrawn doesn't help to crowd one out" with scenarios {
+  var class = studies()
+  for loser in [20, 20, 21, 21] { vote(edit class, 18, loser) }
+  _ = class.enter("Dee", "Gone")
+  class.withdraw(22)
+  with_class(class, () => expect_wait("1 painting needs more votes"))
+}
+
 test "a restored painting has its number and its votes, and so its place" with scenarios {
   var class = studies_and_late_entry("Ann", [10, 10, 11, 11])
   class.withdraw(22)

@@ -90,7 +90,18 @@ fn is_sure_of_place(class: Class, number: PaintingNumber) -> Bool {
 
 // Whether the paintings in `ahead` would leave this one no place, even if it beat all the rest.
 pub fn is_crowded_out(class: Class, ahead: Set<PaintingNumber>, number: PaintingNumber) -> Bool {
+  // Its painter's best competes only for a first place. Any other competes for what's left when
+  // each student who has a painting entered has had one.
+  spec firsts = painters_among(class, ahead)
+  claim result
+    == if firsts.has(class.paintings[number - 1].painter) {
+      ahead.size - firsts.size >= 20 - entrants(class).size
+    } else {
+      firsts.size >= 20
+    }
+
   painters_ahead = Set.of(ahead.map(other => class.paintings[other - 1].painter))
+  proof same_size(painters_ahead, firsts)
   if not painters_ahead.has(class.paintings[number - 1].painter) {
     return painters_ahead.size >= places
   }
@@ -108,8 +119,7 @@ fn entrant_count(class: Class) -> Int {
   }
 
   prove every id: Int { painters.has(id) == has_entry(class, id) }
-  proof pigeonhole(painters.keys(), id => id, entrants(class))
-  proof pigeonhole(entrants(class), id => id, painters.keys())
+  proof same_size(painters, entrants(class))
   painters.size
 }
 
@@ -182,6 +192,16 @@ spec fn entrants(class: Class) -> [StudentId] {
 
 spec fn has_entry(class: Class, student: StudentId) -> Bool {
   any painting in class.paintings { painting.painter == student and not painting.is_withdrawn }
+}
+
+spec fn painters_among(class: Class, numbers: Set<PaintingNumber>) -> [StudentId] {
+  claim result.all_distinct(id => id) and every id: Int {
+    result.has(id) == any number in numbers { class.paintings.get(number - 1)?.painter == id }
+  }
+
+  range_list(0, class.students.size).filter(id => {
+    any number in numbers { class.paintings.get(number - 1)?.painter == id }
+  })
 }
 
 spec fn is_only_entry(class: Class, number: PaintingNumber) -> Bool {

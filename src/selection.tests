@@ -107,10 +107,16 @@ test "a painting is crowded out just when it has no place though it beats all th
   student_count: u8,
   seed: Int,
 ) {
-  class = class_of(counts.first_items(Int(student_count) % 25).map(count => Int(count)))
-  var rng = random.new(seed), order = class.entered()
+  var class = class_of(counts.first_items(Int(student_count) % 25).map(count => Int(count)))
+  var rng = random.new(seed)
+  withdrawn_share = each(0.0, 0.2, 0.5)
+  for number in class.entered() {
+    if rng.chance(withdrawn_share) { class.withdraw(number) }
+  }
+
+  var order = class.entered()
   rng.shuffle(edit order)
-  var rated = List.filled(order.size, Rating { score: 0.0, variance: 1.0 })
+  var rated = List.filled(class.paintings.size, Rating { score: 0.0, variance: 1.0 })
   for rank, number in order { rated[number - 1].score = -F64(rank) }
 
   hanging = leaders(class, rated)

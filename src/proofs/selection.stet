@@ -27,3 +27,11 @@ proof fn sure_paintings_hang(class: Class, entered: [PaintingNumber], hanging: [
     }
   }
 }
+
+proof fn same_size(found: Set<StudentId>, listed: [StudentId]) {
+  require listed.all_distinct(id => id), every id: Int { found.has(id) == listed.has(id) }
+  claim found.size == listed.size
+
+  pigeonhole(found.keys(), id => id, listed)
+  pigeonhole(listed, id => id, found.keys())
+}
