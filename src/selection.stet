@@ -118,7 +118,6 @@ fn entrant_count(class: Class) -> Int {
     painting.is_withdrawn or (class.entered().has(index + 1) and painters.has(painting.painter))
   }
 
-  prove every id: Int { painters.has(id) == has_entry(class, id) }
   proof same_size(painters, entrants(class))
   painters.size
 }

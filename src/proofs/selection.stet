@@ -18,7 +18,6 @@ proof fn sure_paintings_hang(class: Class, entered: [PaintingNumber], hanging: [
     // If nobody has two places, the twenty go to twenty entrants, which is all of them.
     prove every number in entered { has_entry(class, class.paintings[number - 1].painter) }
     painters = hanging.map(number => class.paintings[number - 1].painter)
-    prove every id in painters { entrants(class).has(id) }
     if painters.all_distinct(id => id) { pigeonhole(painters, id => id, entrants(class)) }
 
     prove every number in entered {
