@@ -3,8 +3,8 @@
 ## Open questions about the spec
 - **Should a file be refused if a student has two entered paintings with one title?** It can come
   from editing by hand, or from an early build that let titles differ by a character that can't be
-  seen. It's still read. But if one of the two is withdrawn, `restore` refuses it as the ticket says,
-  so rule 13 fails for that pair until a title is changed in the file.
+  seen. It's still read. But if one of the two is withdrawn, `restore` refuses it for its title, so
+  rule 13 fails for that pair until a title is changed in the file.
 
 ## Rules that must always hold
 1. Nobody judges their own painting.

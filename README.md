@@ -76,8 +76,10 @@ finish is only tested.
 - Only `enter` adds a painting. It enters each title that it's given, under the student that it's
   given, and nothing else. Only `withdraw` takes one out, and only `restore` puts one back. Each
   acts on just the one that it's given.
-- No command gives a student two entered paintings with one title. Unless a file came with two like
-  that, withdrawing an entered painting and at once restoring it leaves the class as it was.
+- `restore` refuses only an unknown number, or a withdrawn painting whose painter has another
+  entered with its title.
+- If each student's entered paintings have different titles, every command keeps them so, and
+  withdrawing an entered painting and at once restoring it leaves the class as it was.
 - A choice comes only from `record`, which keeps every one that it's given or else saves nothing. It
   goes only by `erase` of that ballot.
 - These compare the class that a command reads with the one that it hands over to be saved. Reading
@@ -95,8 +97,8 @@ finish is only tested.
   paintings are all withdrawn isn't an entrant. That these counts match the way that places are
   given out is only tested.
 - Every painting that hangs has had at least four votes, unless twenty or fewer are entered, or it's
-  its painter's only entry and twenty or fewer students have one. Such a painting would hang however
-  the paintings were rated.
+  its painter's only entry and twenty or fewer students have one. Any that hangs on fewer votes
+  would hang however the paintings were rated.
 - The selection waits for nothing else. The count in its message is only tested.
 - While it waits, every round asks about a painting that it's waiting for, or one that lacks four
   votes or a loss, unless the judges who are there have run out of pairs on one that it's waiting
@@ -117,6 +119,7 @@ finish is only tested.
   paintings, however they're shared out, with five kinds of judge. In six evenly shared classes it
   comes within four rounds of the fewest that could give every painting four votes, and within two
   if the judges often disagree.
+- That `ballots` refuses named judges together with `--absent`.
 - The other commands' messages, including the numbers that `enter` prints, and all error messages.
 - Saving: a crash, a power cut or two commands at once lose no recorded choice, and `join` doesn't
   replace a class that's there.
