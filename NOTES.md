@@ -1,10 +1,7 @@
 # Notes
 
 ## Open questions about the spec
-- **Should a file be refused if a student has two entered paintings with one title?** It can come
-  from editing by hand, or from an early build that let titles differ by a character that can't be
-  seen. It's still read. But if one of the two is withdrawn, `restore` refuses it for its title, so
-  rule 13 fails for that pair until a title is changed in the file.
+None.
 
 ## Rules that must always hold
 1. Nobody judges their own painting.
@@ -17,9 +14,14 @@
 8. One name is one student.
 9. A painting keeps its number, painter and title, and stays entered until it's withdrawn.
 10. A slip shows the saved ballots of the student who is named on it.
-11. A selection that waits comes after more rounds of ballots, unless the judges run out of pairs.
+11. If the class brings what `bring` asks for before each round of ballots, a selection that waits
+    comes, unless the judges run out of pairs.
 12. No painting takes a place that another could have had, until it has had four votes.
-13. Withdrawing an entered painting and at once restoring it leaves the class as it was.
+13. Withdrawing an entered painting and at once restoring it leaves the class as it was, unless its
+    painter has another entered with its title.
+14. No slip that's printed asks about a painting that's away.
+15. Marking paintings away or back never changes which ones `select` lists, or whether it waits.
+16. Only `away` and `back` change whether a painting is away. A new one is here.
 
 ## Other rules that a user would notice
 - Names that have the same words are one student, whatever their case, extra spaces, way of typing
@@ -31,15 +33,32 @@
 - A new name or title needs a character that can be seen.
 - A student's entered paintings have different titles. Entering one again gives its old number, and
   adds nothing.
+- A saved class in which one student has two entered paintings with one title is still read. If one
+  of the two is withdrawn, `restore` refuses it while the other is entered.
 - A withdrawn painting's number isn't given to another. A vote counts only while both its paintings
   are entered, so `restore` brings votes back, even those that were recorded while it was out.
 - Restoring a painting that's entered prints the same line, and changes nothing. A withdrawn one is
   refused if its painter has another entered with its title, and the message gives that number.
 - A student who leaves keeps their paintings, their place and their votes. They get ballots only if
   they're named.
-- `ballots` with both named judges and `--absent` is a wrong command line, and saves nothing.
+- `away` and `back` take numbers or `--all`. Both, or neither, is a wrong command line. One unknown
+  or withdrawn number refuses the whole command. They print the totals for all entered paintings.
+- A withdrawn painting keeps its mark, even through `--all`, and has it when it's restored.
+- The paintings in a class that was saved without marks are here.
+- Only `list` says "(away)".
+- `ballots` or `bring` with both named judges and `--absent` is a wrong command line, and saves
+  nothing.
+- Each judge gets `--each` ballots, or all the pairs that they have left among the paintings that are
+  here. The cutoff that they aim at is the whole class's, away paintings included.
+- Above the slips, "Set out:" lists their paintings once each, in number order and ten to a line.
+- If the judges' only pairs left need a painting that's away, `ballots` refuses, and says to run
+  `exhibit bring`.
+- `bring` lists the away paintings on the slips that `ballots` would print if everything were here,
+  and refuses when that would. It saves nothing. It goes by painter, in the order that they first
+  joined, and then by number, and includes painters who are absent or have left.
 - Printing ballots again, with nothing changed in between, gives the same slips.
-- A ballot may come back in any week. One that hasn't may be printed again under the same number.
+- A ballot may come back in any week, and be recorded or erased while its paintings are away. One
+  that hasn't come back may be printed again under the same number.
 - Recording the same choice again is skipped. One wrong choice refuses the whole `record` command.
 - A painting without votes is rated as average. An exact tie goes to the one that was entered first.
 - If more than twenty students enter, the twenty whose best paintings did best get one place each.
@@ -49,7 +68,7 @@
   makes the selection wait. Its place doesn't go to the next painting.
 - One judge may give a painting all four of its votes.
 - When the selection has to wait, it says how many paintings need votes, but not which, nor whether
-  they would hang.
+  they would hang. If any entered painting is away, it also says to run `exhibit bring`.
 - A selection can't be forced, however long it waits. `select` doesn't know who will come, so it
   always says to add a guest if there are fewer than three judges. With more, only `ballots`
   suggests one, once every pair is used up.
