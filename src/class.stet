@@ -12,7 +12,13 @@ pub type PaintingNumber = Int
 pub type BallotNumber = Int
 
 pub data Student { name: Name, has_left: Bool = false }
-pub data Painting { painter: StudentId, title: Name, is_withdrawn: Bool = false }
+
+pub data Painting {
+  painter: StudentId,
+  title: Name,
+  is_withdrawn: Bool = false,
+  is_away: Bool = false,  // It isn't in the room, so nobody can judge it.
+}
 
 // The lower number comes first, so that there's only one way to write a pair.
 pub data Question { low: PaintingNumber, high: PaintingNumber, judge: StudentId }
@@ -60,6 +66,9 @@ pub type Class {
   claim every method except [withdraw, restore] { keeps_entries(old @paintings, @paintings) }
   claim every method except [enter] { @paintings.size == old @paintings.size }
 
+  // Only `mark` changes whether a painting is away, and a new one is here.
+  claim every method except [mark] { keeps_marks(old @paintings, @paintings) }
+
   // A student's entered paintings have different titles, unless a file came with two the same.
   claim every method {
     not has_distinct_titles(old @paintings) or has_distinct_titles(@paintings)
@@ -101,6 +110,10 @@ pub spec fn keeps_paintings(was: [Painting], now: [Painting]) -> Bool {
 
 spec fn keeps_entries(was: [Painting], now: [Painting]) -> Bool {
   was.size <= now.size and every i in 0..was.size { now[i].is_withdrawn == was[i].is_withdrawn }
+}
+
+pub spec fn keeps_marks(was: [Painting], now: [Painting]) -> Bool {
+  every i, painting in now { painting.is_away == (i < was.size and was[i].is_away) }
 }
 
 spec fn has_distinct_titles(paintings: [Painting]) -> Bool {
@@ -160,6 +173,7 @@ pub proof fn reads_back(class: Class) { claim Class.from_stand_in(class.stand_in
 pub type Refusal =
   | unknown_student(Text)
   | unknown_painting(PaintingNumber)
+  | withdrawn_painting(PaintingNumber)
   | title_taken(PaintingNumber)
   | unknown_ballot(BallotNumber)
   | not_on_ballot(ballot: BallotNumber, painting: PaintingNumber)
@@ -171,6 +185,7 @@ pub Refusal is Shown {
     match self {
       :unknown_student(name) => "{name} hasn't joined the class"
       :unknown_painting(painting) => "there's no painting No. {painting}"
+      :withdrawn_painting(painting) => "No. {painting} is withdrawn"
       :title_taken(painting) =>
         "No. {painting} is entered with the same painter and title, so withdraw that first"
       :unknown_ballot(ballot) => "there's no ballot {ballot}"
@@ -271,7 +286,7 @@ pub fn Class.restore(edit self, number: PaintingNumber) {
   }
 
   if not (1 <= number <= @paintings.size) { fail Refusal.unknown_painting(number) }
-  Painting { painter, title, is_withdrawn } = @paintings[number - 1]
+  Painting { painter, title, is_withdrawn, .. } = @paintings[number - 1]
   if is_withdrawn and @find_entry(painter, title) is some(other) { fail Refusal.title_taken(other) }
   @paintings[number - 1].is_withdrawn = false
 }
@@ -285,6 +300,26 @@ pub fn restore_undoes_withdraw(class: Class, number: PaintingNumber) -> Bool {
   changed.withdraw(number)
   changed.restore(number)
   changed == class
+}
+
+// Marks an entered painting as away, or as here.
+pub fn Class.mark(edit self, number: PaintingNumber, is_away: Bool) {
+  claim succeeds == is_in_running(old @paintings, number)
+  claim every index, painting in old @paintings {
+    @paintings[index].is_away
+      == if succeeds and index + 1 == number { is_away } else { painting.is_away }
+  }
+
+  if not (1 <= number <= @paintings.size) { fail Refusal.unknown_painting(number) }
+  if @paintings[number - 1].is_withdrawn { fail Refusal.withdrawn_painting(number) }
+  @paintings[number - 1].is_away = is_away
+}
+
+pub fn Class.is_away(self, number: PaintingNumber) -> Bool { @paintings[number - 1].is_away }
+
+// How many of the entered paintings are away.
+pub fn Class.away_count(self) -> Int {
+  @paintings.count(painting => painting.is_away and not painting.is_withdrawn)
 }
 
 pub fn Class.is_entered(self, number: PaintingNumber) -> Bool {

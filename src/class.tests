@@ -65,7 +65,7 @@ test "a mistyped choice is refused" {
   expect class.erase(each(0, 2)) fails :unknown_ballot(_)
 }
 
-test "a file from the first release is read, and is written back the same" {
+test "a file from the first release is read, and is written back with every painting here" {
   var class = small_class()
   _ = class.record(class.issue(Question.of(bea, 1, 2)), 2)
   _ = class.issue(Question.of(cy, 1, 3))
@@ -80,7 +80,10 @@ test "a file from the first release is read, and is written back the same" {
     + `{"question":{"low":1,"high":3,"judge":2}}]}`
 
   expect json.decode_saved<Class>(saved) == class
-  expect json.encode(class) == saved
+  expect json.encode(class)
+    == saved
+      .replace(`"is_withdrawn":false`, `"is_withdrawn":false,"is_away":false`)
+      .replace(`"is_withdrawn":true`, `"is_withdrawn":true,"is_away":false`)
 }
 
 test "a file that was edited to break a rule isn't read" {

@@ -70,18 +70,56 @@ spec fn is_entry(class: Class, painting: Painting, student: Str, title: Name) ->
 
 pub fn withdraw(edit class: Class, number: PaintingNumber) -> Text {
   class.withdraw(number)
-  "Withdrew {caption(class, number)}"
+  "Withdrew {caption(class, number)}\n"
 }
 
 pub fn restore(edit class: Class, number: PaintingNumber) -> Text {
   class.restore(number)
-  "Restored {caption(class, number)}"
+  "Restored {caption(class, number)}\n"
+}
+
+// Marks the paintings that are numbered, or else all that are entered.
+pub fn mark(edit class: Class, numbered: [PaintingNumber], is_away: Bool) -> Text {
+  claim succeeds == every number in numbered { (old class).is_entered(number) }
+  claim if succeeds {
+    sets_marks(old class.paintings, class.paintings, numbered, is_away)
+  }
+
+  numbers = if numbered.is_empty() { class.entered() } else { copy numbered }
+  for number in numbers { class.mark(number, is_away) }
+
+  away_count = class.away_count()
+  here_count = class.entered().size - away_count
+  "Here: {here_count.with_noun("painting")}. Away: {away_count.with_noun("painting")}.\n"
+}
+
+// The paintings that were meant have this mark, and the others have the one that they had.
+pub spec fn sets_marks(
+  was: [Painting],
+  now: [Painting],
+  numbered: [PaintingNumber],
+  is_away: Bool,
+) -> Bool {
+  was.size == now.size and every index, painting in was {
+    is_meant = if numbered.is_empty() { not painting.is_withdrawn } else { numbered.has(index + 1) }
+    now[index].is_away == if is_meant { is_away } else { painting.is_away }
+  }
 }
 
 pub fn list(class: Class) -> Text {
-  claim result == captions_for(class, class.entered())
+  claim result == class.entered().flat_map(number => list_line_for(class, number))
 
-  captions(class, class.entered())
+  var text = ""
+  for number in class.entered() {
+    text.add("{caption(class, number)}{if class.is_away(number) { " (away)" } else { "" }}\n")
+  }
+
+  text
+}
+
+spec fn list_line_for(class: Class, number: PaintingNumber) -> [u8] {
+  painting = class.paintings.get(number - 1) else return []
+  caption_for(class, number) + if painting.is_away { " (away)\n".bytes } else { "\n".bytes }
 }
 
 // Prints ballots for those who are named, or else for all who haven't left, apart from the absent.
@@ -230,20 +268,20 @@ fn captions(class: Class, numbers: [PaintingNumber]) -> Text {
   claim result == captions_for(class, numbers)
 
   var text = ""
-  for number in numbers { text.add(caption(class, number)) }
+  for number in numbers { text.add("{caption(class, number)}\n") }
   text
 }
 
 fn caption(class: Class, number: PaintingNumber) -> Text {
   painting = class.paintings[number - 1]
-  "No. {number}: {painting.title}, by {class.students[painting.painter].name}\n"
+  "No. {number}: {painting.title}, by {class.students[painting.painter].name}"
 }
 
 spec fn captions_for(class: Class, numbers: [PaintingNumber]) -> [u8] {
-  numbers.flat_map(number => caption_for(class, number))
+  numbers.flat_map(number => caption_for(class, number) + "\n".bytes)
 }
 
 spec fn caption_for(class: Class, number: PaintingNumber) -> [u8] {
   painting = class.paintings.get(number - 1) else return []
-  "No. {number}: {painting.title}, by {class.students[painting.painter].name}\n".bytes
+  "No. {number}: {painting.title}, by {class.students[painting.painter].name}".bytes
 }

@@ -2,7 +2,7 @@
 import cli
 import io
 import system
-import ./class { Class, Refusal, keeps_names, keeps_paintings, keeps_questions }
+import ./class { Class, Refusal, keeps_marks, keeps_names, keeps_paintings, keeps_questions }
 import ./commands
 import ./names { Name }
 import ./selection
@@ -15,7 +15,8 @@ data Options {
   command: Command,
 }
   where not names_judges_and_absentees(command),
-    "put --absent before each absent name, or else name only the judges"
+    "put --absent before each absent name, or else name only the judges",
+    says_what_to_mark(command), "give either the paintings' numbers or --all"
 
 type Command =
   | join(names: Names)  // add students, or guests who only judge
@@ -23,11 +24,17 @@ type Command =
   | enter(student: Name, titles: Names)  // enter a student's paintings, and number them
   | withdraw(painting: Int)  // take a painting out
   | restore(painting: Int)  // put a withdrawn painting back, with its votes
+  | away(paintings: List<Int>, MarkOptions)  // mark paintings that have gone home
+  | back(paintings: List<Int>, MarkOptions)  // mark paintings that are in the room again
   | list  // list the paintings
   | ballots(judges: List<Name>, BallotOptions)  // print ballots for everyone, or for these judges
   | record(choices: Choices)  // add returned ballots, each as BALLOT=PAINTING
   | erase(ballot: Int)  // take back a choice that was typed wrongly
   | select  // list the paintings that hang, with no ranks
+
+data MarkOptions {
+  all: Bool,  // mark every entered painting
+}
 
 data BallotOptions {
   each: BallotCount = 3,  // how many ballots each judge gets
@@ -42,11 +49,20 @@ type Names = List<NewName> where it.size > 0
 type NewName = Name where not names.key(it).is_empty(), "can't be blank"
 
 Options is cli.Cli { folder as "--folder DIR", command as "COMMAND" }
+MarkOptions is cli.Cli { all as "--all" }
 BallotOptions is cli.Cli { each as "--each N", absent as "--absent NAME" }
 
 // In `--absent Cy Bea`, Bea would be read as the only judge.
 fn names_judges_and_absentees(command: Command) -> Bool {
   command is :ballots(judges, options) and not judges.is_empty() and not options.absent.is_empty()
+}
+
+// There are no numbers just when there's `--all`, which `run` relies on.
+fn says_what_to_mark(command: Command) -> Bool {
+  match command {
+    :away(numbers, options) | :back(numbers, options) => numbers.is_empty() == options.all
+    else => true
+  }
 }
 
 // So the claims on `run` cover all that's saved.
@@ -94,6 +110,10 @@ fn run(folder: Path, command: Command) -> Text {
     :withdraw(number) =>
       storage.change(folder, (edit class) => commands.withdraw(edit class, number))
     :restore(number) => storage.change(folder, (edit class) => commands.restore(edit class, number))
+    :away(numbers, _) =>
+      storage.change(folder, (edit class) => commands.mark(edit class, numbers, is_away: true))
+    :back(numbers, _) =>
+      storage.change(folder, (edit class) => commands.mark(edit class, numbers, is_away: false))
     :list => commands.list(storage.load(folder))
     :ballots(judges, options) => storage.change(folder, (edit class) => {
       commands.ballots(edit class, judges, options.absent, options.each)
@@ -111,6 +131,7 @@ spec fn may_follow(command: Command, was: Class, now: Class) -> Bool {
     and (command is :join(_) | :leave(_) or now.students == was.students)
     and enters_as_told(command, was, now)
     and withdraws_as_told(command, was, now)
+    and marks_as_told(command, was, now)
     and records_as_told(command, was, now)
 }
 
@@ -125,6 +146,14 @@ spec fn withdraws_as_told(command: Command, was: Class, now: Class) -> Bool {
     is_taken_out = command is :withdraw(number) and number == index + 1
     is_put_back = command is :restore(number) and number == index + 1
     painting.is_withdrawn == (is_taken_out or (was_withdrawn and not is_put_back))
+  }
+}
+
+spec fn marks_as_told(command: Command, was: Class, now: Class) -> Bool {
+  match command {
+    :away(numbers, _) => commands.sets_marks(was.paintings, now.paintings, numbers, is_away: true)
+    :back(numbers, _) => commands.sets_marks(was.paintings, now.paintings, numbers, is_away: false)
+    else => keeps_marks(was.paintings, now.paintings)
   }
 }
 

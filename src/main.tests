@@ -233,6 +233,105 @@ test "an entered painting can be restored even if the file gives its title to an
   })
 }
 
+// Ann painted No. 1 and No. 4, Cy No. 2, and Bea No. 3 and No. 5, which is withdrawn. The class was
+// saved before there were marks, and then No. 2 and No. 4 went home.
+fn with_two_away(scene: fn()) {
+  with_tool(() => {
+    write_file(
+      saved_file,
+      `{"students":[{"name":"Ann"},{"name":"Bea"},{"name":"Cy"},{"name":"Dee"}],"paintings":[`
+        + `{"painter":0,"title":"Heron"},{"painter":2,"title":"Fog"},`
+        + `{"painter":1,"title":"Pears"},{"painter":0,"title":"Reeds"},`
+        + `{"painter":1,"title":"Old Barn","is_withdrawn":true}],"ballots":[]}`,
+    )
+
+    expect output_of("away 4 2 4") == "Here: 2 paintings. Away: 2 paintings.\n"
+    scene()
+  })
+}
+
+fn listed_as_away() -> List<Int> {
+  output_of("list").lines().filter_map(line => {
+    (try line.strip_suffix(" (away)")).trim_prefix("No. ").cut(':').0.to_int()
+  })
+}
+
+test "paintings are marked away and back, by number or all at once" with scenarios {
+  with_two_away(() => {
+    expect output_of("back 1 2") == "Here: 3 paintings. Away: 1 painting.\n"
+    expect listed_as_away() == [4]
+    expect output_of("away --all") == "Here: 0 paintings. Away: 4 paintings.\n"
+    expect output_of("back 3") == "Here: 1 painting. Away: 3 paintings.\n"
+    expect listed_as_away() == [1, 2, 4]
+    expect output_of("back --all") == "Here: 4 paintings. Away: 0 paintings.\n"
+  })
+}
+
+test "one wrong number stops all the marking, and so do numbers with --all, or neither"
+    with scenarios {
+  with_two_away(() => {
+    command = each("away", "back")
+    expect_error("{command} 1 2 5", 1, "No. 5 is withdrawn; nothing was changed")
+    for number in [Int.min_value(), 0, 6] {
+      expect_error(
+        "{command} 1 2 {number}",
+        1,
+        "there's no painting No. {number}; nothing was changed",
+      )
+    }
+
+    for rest in ["", "1 --all", "--all 6"] {
+      expect_error(
+        "{command} {rest}",
+        2,
+        "give either the paintings' numbers or --all (see --help)",
+      )
+    }
+  })
+}
+
+test "only the list says which paintings are away" with scenarios {
+  with_two_away(() => {
+    expect output_of("list")
+      == "No. 1: Heron, by Ann\nNo. 2: Fog, by Cy (away)\n"
+        + "No. 3: Pears, by Bea\nNo. 4: Reeds, by Ann (away)\n"
+    expect output_of("select")
+      == "The exhibition: 4 paintings, in the order they were entered\n\n"
+        + "No. 1: Heron, by Ann\nNo. 2: Fog, by Cy\nNo. 3: Pears, by Bea\nNo. 4: Reeds, by Ann\n"
+    expect output_of("enter Cy Fog") == "Fog was already entered as No. 2.\n"
+    expect output_of("withdraw 2") == "Withdrew No. 2: Fog, by Cy\n"
+    expect output_of("restore 2") == "Restored No. 2: Fog, by Cy\n"
+  })
+}
+
+test "no other command changes a mark, and a new painting is here" with scenarios {
+  with_two_away(() => {
+    for command in [
+      "withdraw 2",
+      "restore 2",
+      "enter Cy Fog Dusk",
+      "leave Ann",
+      "join Ann",
+      "ballots --absent Bea",
+    ] {
+      _ = output_of(command)
+    }
+
+    expect listed_as_away() == [2, 4]
+  })
+}
+
+test "a withdrawn painting isn't counted, and --all leaves its mark alone" with scenarios {
+  with_two_away(() => {
+    _ = output_of("withdraw 2")
+    expect output_of("back --all") == "Here: 3 paintings. Away: 0 paintings.\n"
+    _ = output_of("restore 2")
+    expect listed_as_away() == [2]
+    for command in ["away --all", "restore 5"] { _ = output_of(command) }
+    expect listed_as_away() == [1, 2, 3, 4]
+  })
+}
+
 test "each student gets a slip, which is the same if it's printed again" with scenarios {
   with_small_class(() => {
     expected = """
@@ -429,6 +528,8 @@ table Sample | arguments: Str {
   leave      | "leave Cy"
   withdraw   | "withdraw 3"
   restore    | "restore 4"
+  away       | "away 1 3"
+  back       | "back --all"
   ballots    | "ballots"
   record     | "record 1=2 2=3"
   contradict | "record 1=3"
@@ -436,10 +537,10 @@ table Sample | arguments: Str {
   list       | "list"
 }
 
-// No. 4 is withdrawn, and has a title that the sample of `enter` uses too.
+// No. 4 is withdrawn, and has a title that the sample of `enter` uses too. No. 5 is away.
 fn with_withdrawal(scene: fn()) {
   with_ballots(() => {
-    for command in ["enter Ann Reeds", "withdraw 4"] { _ = output_of(command) }
+    for command in ["enter Ann Reeds Mist", "withdraw 4", "away 5"] { _ = output_of(command) }
     scene()
   })
 }
