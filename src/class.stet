@@ -347,6 +347,10 @@ pub fn Question.of(judge: StudentId, a: PaintingNumber, b: PaintingNumber) -> Qu
   Question { low: min(a, b), high: max(a, b), judge }
 }
 
+pub fn Question.is_about(self, painting: PaintingNumber) -> Bool {
+  @low == painting or @high == painting
+}
+
 pub fn Class.may_judge(self, judge: StudentId, painting: PaintingNumber) -> Bool {
   @paintings[painting - 1].painter != judge
 }

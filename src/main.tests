@@ -5,7 +5,7 @@ import server/scenarios {
   CommandResult, check_all_or_nothing, check_concurrent, read_file, run_command, start_command,
   write_file,
 }
-import ./classes { numbers, vote }
+import ./classes { class_of, numbers, vote }
 
 const saved_file = "exhibition/class.json"
 
@@ -335,6 +335,7 @@ test "a withdrawn painting isn't counted, and --all leaves its mark alone" with 
 test "each student gets a slip, which is the same if it's printed again" with scenarios {
   with_small_class(() => {
     expected = """
+      Set out: 1, 2, 3
       - - - - - - - - - - - - - - - - - - - - - - - - - - - - - -
 
       For Ann: which should hang? Circle one on each line.
@@ -357,6 +358,20 @@ test "each student gets a slip, which is the same if it's printed again" with sc
 
       """
     for _ in 0..2 { expect output_of("ballots") == expected }
+  })
+}
+
+test "the paintings to set out are those on the slips, ten to a line" with scenarios {
+  first_ten = "Set out: 2, 3, 4, 5, 6, 7, 8, 9, 10, 11\n"
+  (count, expected) = each(
+    (2, "Set out: 2, 3\n"),
+    (10, first_ten),
+    (11, "{first_ten}Set out: 12\n"),
+    (20, "{first_ten}Set out: 12, 13, 14, 15, 16, 17, 18, 19, 20, 21\n"),
+  )
+
+  with_class(class_of([1, count]), () => {
+    expect output_of("ballots 'Student 0' --each 30").cut('-').0 == expected
   })
 }
 

@@ -1,14 +1,36 @@
 // Lays out ballots for printing. They show numbers only, so that no title or name sways a judge.
-import ./class { BallotNumber, Class, StudentId }
+import ./class { BallotNumber, Class, PaintingNumber, StudentId }
 
 const cut_line = "- - - - - - - - - - - - - - - - - - - - - - - - - - - - - -\n"
+const numbers_per_line = 10
 
-// Returns a slip for each of the judges who has a ballot among these.
+// Returns the paintings to set out, and a slip for each of the judges who has a ballot among these.
 pub fn sheet(class: Class, judges: [StudentId], ballots: [BallotNumber]) -> Text {
   claim result == sheet_for(class, judges, ballots)
 
-  var text: Text = cut_line
+  var text = set_out(paintings_on(class, ballots)) + cut_line
   for judge in judges { text.add(slip(class, judge, ballots)) }
+  text
+}
+
+// Returns each painting on these ballots once, in the order of the numbers.
+fn paintings_on(class: Class, ballots: [BallotNumber]) -> List<PaintingNumber> {
+  claim result == paintings_for(class, ballots)
+
+  questions = ballots.map(number => class.ballots[number - 1].question)
+  class.entered().filter(painting => questions.any(question => question.is_about(painting)))
+}
+
+fn set_out(paintings: [PaintingNumber]) -> Text {
+  claim result == set_out_for(paintings)
+
+  var text = ""
+  for at, painting in paintings {
+    text.add(if at % numbers_per_line == 0 { "Set out: " } else { ", " })
+    text.add("{painting}")
+    if (at + 1) % numbers_per_line == 0 or at + 1 == paintings.size { text.add("\n") }
+  }
+
   text
 }
 
@@ -39,7 +61,25 @@ fn line(class: Class, number: BallotNumber) -> Text {
 
 // All that a sheet says.
 pub spec fn sheet_for(class: Class, judges: [StudentId], ballots: [BallotNumber]) -> [u8] {
-  cut_line.bytes + judges.flat_map(judge => slip_for(class, judge, ballots))
+  set_out_for(paintings_for(class, ballots))
+    + cut_line.bytes
+    + judges.flat_map(judge => slip_for(class, judge, ballots))
+}
+
+spec fn paintings_for(class: Class, ballots: [BallotNumber]) -> [PaintingNumber] {
+  class.entered().filter(painting => any number in ballots {
+    class.ballots.get(number - 1) is some(ballot)
+      and (ballot.question.low == painting or ballot.question.high == painting)
+  })
+}
+
+// There are ten to a line, and no line ends with a comma.
+spec fn set_out_for(paintings: [PaintingNumber]) -> [u8] {
+  range_list(0, paintings.size).flat_map(at => {
+    (if at % 10 == 0 { "Set out: ".bytes } else { ", ".bytes })
+      + "{paintings[at]}".bytes
+      + if at % 10 == 9 or at == paintings.size - 1 { "\n".bytes } else { [] }
+  })
 }
 
 // Under a student's name are the ballots whose judge they are, and no others.
