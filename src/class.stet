@@ -315,6 +315,21 @@ pub fn Class.mark(edit self, number: PaintingNumber, is_away: Bool) {
   @paintings[number - 1].is_away = is_away
 }
 
+pub fn Class.with_everything_here(self) -> Class {
+  claim differ_only_in_marks(self, result)
+  claim every painting in result.paintings { not painting.is_away }
+
+  Class { ..self, paintings: @paintings.map(painting => Painting { ..painting, is_away: false }) }
+}
+
+pub spec fn differ_only_in_marks(a: Class, b: Class) -> Bool {
+  a.students == b.students
+    and a.ballots == b.ballots
+    and a.paintings.size == b.paintings.size
+    and keeps_paintings(a.paintings, b.paintings)
+    and keeps_entries(a.paintings, b.paintings)
+}
+
 pub fn Class.is_away(self, number: PaintingNumber) -> Bool { @paintings[number - 1].is_away }
 
 // How many of the entered paintings are away.

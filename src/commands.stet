@@ -158,6 +158,66 @@ fn issue_all(edit class: Class, questions: [Question]) -> List<BallotNumber> {
   numbers
 }
 
+// Lists the away paintings on the slips that `ballots` would print if everything were here.
+pub fn bring(class: Class, named: [Name], absent: [Name], per_judge: Int) -> Text {
+  claim succeeds
+    == (present(class, named, absent) returns judges
+      and not planner.plan(class.with_everything_here(), judges, per_judge).is_empty())
+  claim if succeeds {
+    planned = planner.plan(class.with_everything_here(), present(class, named, absent), per_judge)
+    result == requests_for(class, to_bring(class, planned))
+  }
+
+  questions = planner.plan(class.with_everything_here(), present(class, named, absent), per_judge)
+  if questions.is_empty() { fail Refusal.nothing_to_ask }
+  requests(class, to_bring(class, questions))
+}
+
+// The list is pinned up, so its order says nothing about how much each painting is needed.
+fn to_bring(class: Class, questions: [Question]) -> List<PaintingNumber> {
+  claim every number: Int {
+    result.has(number)
+      == (class.is_entered(number)
+        and class.paintings[number - 1].is_away
+        and any question in questions { question.low == number or question.high == number })
+  }
+
+  claim every at, later in result {
+    every earlier in result[..at] {
+      (class.paintings[earlier - 1].painter, earlier) < (class.paintings[later - 1].painter, later)
+    }
+  }
+
+  class.entered()
+    .filter(
+      number => class.is_away(number) and questions.any(question => question.is_about(number))
+    )
+    .sorted_by(number => (class.paintings[number - 1].painter, number))
+}
+
+fn requests(class: Class, numbers: [PaintingNumber]) -> Text {
+  claim result == requests_for(class, numbers)
+
+  if numbers.is_empty() { return "Nothing to bring.\n" }
+  var text = ""
+  for number in numbers {
+    Painting { painter, title, .. } = class.paintings[number - 1]
+    text.add("{class.students[painter].name}, please bring No. {number}: {title}\n")
+  }
+
+  text
+}
+
+spec fn requests_for(class: Class, numbers: [PaintingNumber]) -> [u8] {
+  if numbers.is_empty() { return "Nothing to bring.\n".bytes }
+  numbers.flat_map(number => request_for(class, number))
+}
+
+spec fn request_for(class: Class, number: PaintingNumber) -> [u8] {
+  painting = class.paintings.get(number - 1) else return []
+  "{class.students[painting.painter].name}, please bring No. {number}: {painting.title}\n".bytes
+}
+
 fn present(class: Class, named: [Name], absent: [Name]) -> List<StudentId> {
   claim succeeds or fails :unknown_student(_)
   claim if succeeds {

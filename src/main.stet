@@ -28,6 +28,7 @@ type Command =
   | back(paintings: List<Int>, MarkOptions)  // mark paintings that are in the room again
   | list  // list the paintings
   | ballots(judges: List<Name>, BallotOptions)  // print ballots for everyone, or for these judges
+  | bring(judges: List<Name>, BallotOptions)  // list the away paintings that those ballots need
   | record(choices: Choices)  // add returned ballots, each as BALLOT=PAINTING
   | erase(ballot: Int)  // take back a choice that was typed wrongly
   | select  // list the paintings that hang, with no ranks
@@ -54,7 +55,9 @@ BallotOptions is cli.Cli { each as "--each N", absent as "--absent NAME" }
 
 // In `--absent Cy Bea`, Bea would be read as the only judge.
 fn names_judges_and_absentees(command: Command) -> Bool {
-  command is :ballots(judges, options) and not judges.is_empty() and not options.absent.is_empty()
+  command is (:ballots(judges, options) | :bring(judges, options))
+    and not judges.is_empty()
+    and not options.absent.is_empty()
 }
 
 // There are no numbers just when there's `--all`, which `run` relies on.
@@ -77,8 +80,9 @@ fn run(folder: Path, command: Command) -> Text {
       or (storage.decode never called and now == Class.new())
   }
 
-  // Only `list` and `select` may succeed without saving.
-  claim if succeeds and command is not (:list | :select) { storage.encode called }
+  // Only `list`, `bring` and `select` may succeed without saving, and `bring` never saves.
+  claim if succeeds and command is not (:list | :bring(_, _) | :select) { storage.encode called }
+  claim if command is :bring(_, _) { io.update never called }
 
   // The slips show the class that was saved.
   claim if succeeds and command is :ballots(_, _) {
@@ -93,6 +97,11 @@ fn run(folder: Path, command: Command) -> Text {
       and named == judges
       and absent == options.absent
       and per_judge == options.each
+  }
+
+  claim if succeeds and command is :bring(judges, options) {
+    last storage.decode returned saved
+      and result == commands.bring(saved, judges, options.absent, options.each)
   }
 
   claim if succeeds and command is :select {
@@ -118,6 +127,8 @@ fn run(folder: Path, command: Command) -> Text {
     :ballots(judges, options) => storage.change(folder, (edit class) => {
       commands.ballots(edit class, judges, options.absent, options.each)
     })
+    :bring(judges, options) =>
+      commands.bring(storage.load(folder), judges, options.absent, options.each)
     :record(choices) => storage.change(folder, (edit class) => commands.record(edit class, choices))
     :erase(ballot) => storage.change(folder, (edit class) => commands.erase(edit class, ballot))
     :select => commands.select(storage.load(folder))

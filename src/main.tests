@@ -439,6 +439,42 @@ test "the names on a command line are all of judges or all of absentees, or it's
   })
 }
 
+test "bring asks for what these judges' slips would need, by painter, and saves nothing"
+    with scenarios {
+  with_two_away(() => {
+    before = read_file(saved_file)
+    expect output_of("bring") == "Ann, please bring No. 4: Reeds\nCy, please bring No. 2: Fog\n"
+    expect output_of("bring Ann") == "Cy, please bring No. 2: Fog\n"
+    expect read_file(saved_file) == before
+
+    _ = output_of("back 2")
+    expect output_of("bring Ann") == "Nothing to bring.\n"
+    _ = output_of("away --all")
+    expect output_of("bring Dee --each 1").lines().size == 2
+  })
+}
+
+test "painters who are absent or have left are asked to bring theirs too" with scenarios {
+  with_two_away(() => {
+    for command in ["away --all", "leave Cy"] { _ = output_of(command) }
+    expect output_of("bring --absent Ann")
+      == "Ann, please bring No. 1: Heron\nAnn, please bring No. 4: Reeds\n"
+        + "Bea, please bring No. 3: Pears\nCy, please bring No. 2: Fog\n"
+  })
+}
+
+test "bring refuses what ballots would refuse with everything here" with scenarios {
+  with_two_away(() => {
+    (arguments, exit_code) =
+      each(("Ann", 1), ("Anne", 1), ("--absent Anne", 1), ("--each 0", 2), ("--absent Cy Bea", 2))
+
+    _ = output_of("withdraw 3")
+    refusal = run_command("bring {arguments}")
+    _ = output_of("back --all")
+    expect refusal.exit_code == exit_code and refusal == run_command("ballots {arguments}")
+  })
+}
+
 test "a choice is remembered, and counts once" with scenarios {
   with_ballots(() => {
     expect output_of("record 1=2 1=2 3=1") == "Recorded 1 choice, and skipped 2 recorded before.\n"
