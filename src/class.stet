@@ -179,6 +179,7 @@ pub type Refusal =
   | not_on_ballot(ballot: BallotNumber, painting: PaintingNumber)
   | answered_otherwise(BallotNumber)
   | nothing_to_ask
+  | nothing_here_to_ask
 
 pub Refusal is Shown {
   fn text(self) -> Text {
@@ -194,6 +195,8 @@ pub Refusal is Shown {
         "ballot {ballot} has another choice already, so erase that first"
       :nothing_to_ask =>
         "these judges have no pair left to compare: enter more paintings, or have a guest join"
+      :nothing_here_to_ask => "these judges have no pair left among the paintings that are here: "
+        + "run `exhibit bring` to see what's needed from home"
     }
   }
 }
@@ -461,6 +464,13 @@ pub spec fn is_open(class: Class, question: Question) -> Bool {
       and not painting.is_withdrawn
       and painting.painter != question.judge
   }) and every ballot in class.ballots { ballot.question != question or ballot.choice is none }
+}
+
+// Whether this question is open, and both its paintings are in the room.
+pub spec fn is_askable(class: Class, question: Question) -> Bool {
+  is_open(class, question)
+    and not class.paintings[question.low - 1].is_away
+    and not class.paintings[question.high - 1].is_away
 }
 
 // Whether the judge chose `winner`, and the ballot's other painting is `loser`.

@@ -1,6 +1,7 @@
 // What each command does to a class, and the text that it prints. Nothing here uses a port.
 import ./class {
-  Ballot, BallotNumber, Class, Painting, PaintingNumber, Question, Refusal, StudentId, is_open,
+  Ballot, BallotNumber, Class, Painting, PaintingNumber, Question, Refusal, StudentId, is_askable,
+  is_open,
 }
 import ./names { Name }
 import ./planner
@@ -133,6 +134,14 @@ pub fn ballots(edit class: Class, named: [Name], absent: [Name], per_judge: Int)
       and are_ballots_for(class, numbers, planner.plan(old class, judges, per_judge))
   }
 
+  // No slip asks about a painting that's away.
+  claim if succeeds {
+    last slips.sheet(_, _, numbers) returned _ and every number in numbers {
+      question = class.ballots[number - 1].question
+      not (class.paintings[question.low - 1].is_away or class.paintings[question.high - 1].is_away)
+    }
+  }
+
   // It says that the judges have run out of pairs only when they have.
   claim if fails :nothing_to_ask and per_judge >= 1 {
     every question: Question {
@@ -140,9 +149,22 @@ pub fn ballots(edit class: Class, named: [Name], absent: [Name], per_judge: Int)
     }
   }
 
+  // It says to bring paintings only when the judges have pairs left, and each needs one from home.
+  claim if fails :nothing_here_to_ask and per_judge >= 1 {
+    invited = present(old class, named, absent)
+    (any question: Question { invited.has(question.judge) and is_open(old class, question) })
+      and every question: Question {
+        not (invited.has(question.judge) and is_askable(old class, question))
+      }
+  }
+
   judges = present(class, named, absent)
   questions = planner.plan(class, judges, per_judge)
-  if questions.is_empty() { fail Refusal.nothing_to_ask }
+  if questions.is_empty() {
+    would_bringing_help = class.away_count() > 0
+      and not planner.plan(class.with_everything_here(), judges, 1).is_empty()
+    fail if would_bringing_help { Refusal.nothing_here_to_ask } else { Refusal.nothing_to_ask }
+  }
 
   numbers = issue_all(edit class, questions.sorted_by(question => question.judge))
   slips.sheet(class, judges, numbers)

@@ -439,6 +439,59 @@ test "the names on a command line are all of judges or all of absentees, or it's
   })
 }
 
+test "slips name only the paintings that are here" with scenarios {
+  with_two_away(() => {
+    _ = output_of("bring")  // This uses up no ballot numbers.
+    expect output_of("ballots") == """
+      Set out: 1, 3
+      - - - - - - - - - - - - - - - - - - - - - - - - - - - - - -
+
+      For Cy: which should hang? Circle one on each line.
+
+        Ballot 1:      No. 1    or   No. 3
+
+      - - - - - - - - - - - - - - - - - - - - - - - - - - - - - -
+
+      For Dee: which should hang? Circle one on each line.
+
+        Ballot 2:      No. 3    or   No. 1
+
+      - - - - - - - - - - - - - - - - - - - - - - - - - - - - - -
+
+      """
+  })
+}
+
+test "ballots says to bring paintings just when that would give these judges a pair"
+    with scenarios {
+  with_two_away(() => {
+    expect_error(
+      "ballots Ann Bea",
+      1,
+      "these judges have no pair left among the paintings that are here: run `exhibit bring` to "
+        + "see what's needed from home; nothing was changed",
+    )
+
+    _ = output_of("withdraw 2")
+    expect_error(
+      "ballots Ann",
+      1,
+      "these judges have no pair left to compare: enter more paintings, or have a guest join; "
+        + "nothing was changed",
+    )
+  })
+}
+
+test "an earlier ballot on an away painting isn't printed again, but can be recorded or erased"
+    with scenarios {
+  with_ballots(() => {
+    _ = output_of("away 1")
+    expect judges_in(output_of("ballots")) == ["Ann"]
+    expect output_of("record 2=1") == "Recorded 1 choice.\n"
+    expect output_of("erase 3") == "Ballot 3 is blank.\n"
+  })
+}
+
 test "bring asks for what these judges' slips would need, by painter, and saves nothing"
     with scenarios {
   with_two_away(() => {

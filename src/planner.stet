@@ -1,10 +1,14 @@
 // Chooses the next questions. Each is about the painting that most needs a vote, and pairs it with
-// the one that will tell us most. The plan depends only on the votes so far, so until more are
-// recorded, planning again gives the same questions.
+// the one that will tell us most. The plan depends only on the votes so far and on what's away, so
+// until those change, planning again gives the same questions.
+//
+// A painting that's away is rated and shuffled like any other, and is passed over only in
+// `candidates`. So the plan is the one for everything here, if the paintings in that plan are here.
+// `bring` relies on that.
 part proofs/planner
 
 import random
-import ./class { Ballot, Class, PaintingNumber, Question, StudentId, Vote, is_open }
+import ./class { Ballot, Class, PaintingNumber, Question, StudentId, Vote, is_askable }
 import ./defeats
 import ./ratings { Rating }
 import ./selection { had_hearing }
@@ -13,6 +17,7 @@ import ./selection { had_hearing }
 type Prospect {
   number: PaintingNumber,
   painter: StudentId,
+  is_away: Bool,
   rating: Rating,
   hangs: Bool,          // on the votes so far
   painter_places: Int,  // how many of its painter's paintings hang
@@ -40,14 +45,15 @@ const greatest_doubt = 0.5
 // The votes that a round gives to a painting that's still awaited after its first four.
 const extra_votes = 2
 
-// Returns `per_judge` questions for each judge, or as many as they haven't yet answered.
+// Returns `per_judge` questions for each judge, or as many as they have left among the paintings
+// that are here.
 pub fn plan(class: Class, judges: [StudentId], per_judge: Int) -> List<Question> {
-  claim every question in result { judges.has(question.judge) and is_open(class, question) }
+  claim every question in result { judges.has(question.judge) and is_askable(class, question) }
   claim result.all_distinct(question => question)
 
   // A judge who has a pair left is asked something.
   claim every left: Question {
-    if per_judge >= 1 and judges.has(left.judge) and is_open(class, left) {
+    if per_judge >= 1 and judges.has(left.judge) and is_askable(class, left) {
       any question in result { question.judge == left.judge }
     }
   }
@@ -62,7 +68,7 @@ pub fn plan(class: Class, judges: [StudentId], per_judge: Int) -> List<Question>
   claim every left: Question {
     if per_judge >= 1
         and judges.has(left.judge)
-        and is_open(class, left)
+        and is_askable(class, left)
         and is_awaited(awaited, left) {
       asks_about_unheard(votes, awaited, result)
     }
@@ -114,7 +120,7 @@ pub fn plan(class: Class, judges: [StudentId], per_judge: Int) -> List<Question>
         in_turn[at..].has(other) or is_served(class, questions, other)
       }
 
-      proof open_questions_remain(class, judges, round, questions, votes, awaited, judge)
+      proof askable_questions_remain(class, judges, round, questions, votes, awaited, judge)
       question = round.ask(judge) else continue
       questions.push(question)
       waiting.push(judge)
@@ -151,6 +157,7 @@ fn prospects(class: Class) -> List<Prospect> {
     Prospect {
       number,
       painter,
+      is_away: class.is_away(number),
       rating: rated[number - 1],
       hangs: hanging.has(number),
       painter_places: hanging.count(hung => class.paintings[hung - 1].painter == painter),
@@ -161,7 +168,9 @@ fn prospects(class: Class) -> List<Prospect> {
   })
 
   prove all.size == entered.size and every i in 0..all.size {
-    all[i].number == entered[i] and all[i].painter == class.paintings[entered[i] - 1].painter
+    all[i].number == entered[i]
+      and all[i].painter == class.paintings[entered[i] - 1].painter
+      and all[i].is_away == class.paintings[entered[i] - 1].is_away
   }
 
   prove are_entries(class, all)
@@ -192,6 +201,8 @@ fn are_rivals(a: Prospect, b: Prospect) -> Bool {
   a.painter == b.painter or hung_places > 1 or other_places == 0
 }
 
+fn Prospect.can_be_shown_to(self, judge: StudentId) -> Bool { @painter != judge and not @is_away }
+
 // How much another vote on this painting is worth.
 fn Prospect.worth(self) -> F64 {
   @rating.variance * if @votes_wanted > 0 { greatest_doubt } else { @doubt }
@@ -208,11 +219,13 @@ fn is_foregone(a: Prospect, b: Prospect) -> Bool {
   a.betters.has(b.number) or b.betters.has(a.number)
 }
 
-// Plans this judge's next question, or returns none if they have had every pair.
+// Plans this judge's next question, or returns none if they have had every pair that's here.
 fn Round.ask(edit self, judge: StudentId) -> Question? {
   proved require are_numbered(@prospects)
   claim @prospects.size == old @prospects.size and every i, was in old @prospects {
-    @prospects[i].number == was.number and @prospects[i].painter == was.painter
+    @prospects[i].number == was.number
+      and @prospects[i].painter == was.painter
+      and @prospects[i].is_away == was.is_away
   }
 
   claim every question: Question {
@@ -304,7 +317,7 @@ fn Round.best_pair(self, judge: StudentId) -> (Int, Int)? {
 // Returns the positions of the paintings that this judge may see, the most pressing first.
 fn Round.candidates(self, judge: StudentId) -> List<Int> {
   claim every index: Int {
-    result.has(index) == (0 <= index < @prospects.size and @prospects[index].painter != judge)
+    result.has(index) == (0 <= index < @prospects.size and @prospects[index].can_be_shown_to(judge))
   }
 
   claim every later in 0..result.size {
@@ -315,7 +328,7 @@ fn Round.candidates(self, judge: StudentId) -> List<Int> {
 
   var candidates = List<Int>()
   for index, prospect in @prospects {
-    if prospect.painter != judge { candidates.push(index) }
+    if prospect.can_be_shown_to(judge) { candidates.push(index) }
   }
 
   candidates.sort_by(index => {
@@ -371,7 +384,7 @@ pub proof fn waiting_is_worked_on(class: Class, judges: [StudentId], per_judge: 
     asks_about_unheard(votes, awaited, questions) or any number in awaited {
       every left: Question {
         not (judges.has(left.judge)
-          and is_open(class, left)
+          and is_askable(class, left)
           and (left.low == number or left.high == number))
       }
     }

@@ -12,10 +12,11 @@ type Reply = low | high | lost
 
 test "each judge gets their share of the pairs that they may still be asked" (
   counts: [PaintingCount; 4],
-  weeks: [(PerJudge, [Reply; 5], u8); 4],
+  weeks: [(PerJudge, [Reply; 5], u8, [Bool; 12]?); 4],
 ) {
   var class = class_of(counts.map(count => Int(count)))
-  for (per_judge, replies, withdrawn) in weeks {
+  for (per_judge, replies, withdrawn, marks) in weeks {
+    for number in class.entered() { class.mark(number, marks is some(away) and away[number - 1]) }
     questions = plan(class, everyone(class), per_judge)
     for judge in everyone(class) {
       var allowed = List<Question>()
@@ -25,6 +26,7 @@ test "each judge gets their share of the pairs that they may still be asked" (
             continue
           }
 
+          if a.is_away or b.is_away { continue }
           allowed.push(Question { low: low + 1, high: high + 1, judge })
         }
       }
@@ -90,4 +92,21 @@ test "a student's own paintings are a close call, however far they are from the 
   var class = class_of(List.filled(19, 1) + [2])
   vote_in_order(edit class, numbers(1, 21))
   expect plan(class, [10], 1) == [Question.of(10, 20, 21)]
+}
+
+test "the cutoff is the whole class's, even when the favorites are away" {
+  var class = class_of([40] + List.filled(12, 0))
+  for _ in 0..3 { vote_in_order(edit class, numbers(1, 40)) }
+  for number in numbers(1, 13) + [20] { class.mark(number, is_away: true) }
+  questions = plan(class, everyone(class), 1)
+  expect questions.size == 12 and appearances(questions, 20) == 0
+  expect questions.all(question => 14 <= question.low and question.high <= 27)
+}
+
+test "a newcomer gets its hearing from the paintings that are here" {
+  var class = class_of(List.filled(10, 3))
+  vote_in_order(edit class, numbers(1, 30))
+  for number in 1..=30 { class.mark(number, is_away: number % 2 == 0) }
+  (newcomer, _) = class.enter("Student 0", "Late")
+  expect appearances(plan(class, everyone(class), 1), newcomer) >= 4
 }

@@ -6,12 +6,13 @@ spec fn are_numbered(prospects: [Prospect]) -> Bool {
     and every prospect in prospects { prospect.number >= 1 }
 }
 
-// Whether these are the entered paintings, once each and with their painters.
+// Whether these are the entered paintings, once each and with their painters and marks.
 spec fn are_entries(class: Class, prospects: [Prospect]) -> Bool {
   are_numbered(prospects)
     and (every prospect in prospects {
       class.is_entered(prospect.number)
         and class.paintings[prospect.number - 1].painter == prospect.painter
+        and class.paintings[prospect.number - 1].is_away == prospect.is_away
     })
     and every index, painting in class.paintings {
       painting.is_withdrawn or any prospect in prospects { prospect.number == index + 1 }
@@ -22,7 +23,7 @@ spec fn are_entries(class: Class, prospects: [Prospect]) -> Bool {
 spec fn is_sound(class: Class, judges: [StudentId], round: Round, planned: [Question]) -> Bool {
   are_entries(class, round.prospects)
     and planned.all_distinct(question => question)
-    and (every question in planned { judges.has(question.judge) and is_open(class, question) })
+    and (every question in planned { judges.has(question.judge) and is_askable(class, question) })
     and every question: Question {
       round.asked.has(question) == (planned.has(question) or is_answered(class.ballots, question))
     }
@@ -34,22 +35,27 @@ spec fn is_answered(ballots: [Ballot], question: Question) -> Bool {
 
 spec fn is_served(class: Class, planned: [Question], judge: StudentId) -> Bool {
   (any question in planned { question.judge == judge })
-    or every left: Question { left.judge != judge or not is_open(class, left) }
+    or every left: Question { left.judge != judge or not is_askable(class, left) }
 }
 
 spec fn may_ask(round: Round, question: Question) -> Bool {
   not round.asked.has(question)
     and (any prospect in round.prospects {
-      prospect.number == question.low and prospect.painter != question.judge
+      prospect.number == question.low
+        and prospect.painter != question.judge
+        and not prospect.is_away
     })
     and any prospect in round.prospects {
-      prospect.number == question.high and prospect.painter != question.judge
+      prospect.number == question.high
+        and prospect.painter != question.judge
+        and not prospect.is_away
     }
 }
 
 spec fn may_pair(round: Round, judge: StudentId, i: Int, j: Int) -> Bool {
   a = round.prospects.get(i) else return false
   b = round.prospects.get(j) else return false
+  if a.is_away or b.is_away { return false }
   i != j and a.painter != judge and b.painter != judge and every question in round.asked {
     not (question.judge == judge
       and question.low == min(a.number, b.number)
@@ -77,12 +83,12 @@ spec fn is_wanted(prospects: [Prospect], question: Question) -> Bool {
 
 spec fn cannot_help(class: Class, awaited: [PaintingNumber], judge: StudentId) -> Bool {
   every left: Question {
-    not (left.judge == judge and is_open(class, left) and is_awaited(awaited, left))
+    not (left.judge == judge and is_askable(class, left) and is_awaited(awaited, left))
   }
 }
 
 // Says in the round's terms what it takes for a judge to have been served, or to be of no help.
-proof fn open_questions_remain(
+proof fn askable_questions_remain(
   class: Class,
   judges: [StudentId],
   round: Round,
@@ -93,7 +99,7 @@ proof fn open_questions_remain(
 ) {
   require is_sound(class, judges, round, planned)
   claim every left: Question {
-    if is_open(class, left) and not planned.has(left) { may_ask(round, left) }
+    if is_askable(class, left) and not planned.has(left) { may_ask(round, left) }
   }
 
   claim is_served(class, planned, judge)
