@@ -133,7 +133,7 @@ test "one round ends the wait for a late entry that would hang" {
   var class = class_of([22, 0, 0, 0, 0])
   vote_in_order(edit class, numbers(1, 22).reversed())
   _ = class.enter("Student 0", "Late")
-  expect select(class) fails selection.NeedsVotes { painting_count: 1 }
+  expect select(class) fails selection.NeedsVotes { painting_count: 1, is_any_away: false }
 
   var evening = Evening { class, taste: :newest, per_judge: 1, rng: random.new(0) }
   evening.round()
@@ -154,7 +154,7 @@ test "a student who is alone, or who has all but two paintings, needs a guest" {
 
   evening.round()
   expect ballots(edit evening.class, [], [], 3) fails :nothing_to_ask
-  expect select(evening.class) fails selection.NeedsVotes { painting_count: 2 }
+  expect select(evening.class) fails selection.NeedsVotes { painting_count: 2, is_any_away: false }
   evening.per_judge = 3
   evening.finish(2)
 }
@@ -163,7 +163,7 @@ test "two students need a guest, since neither may compare their own with the ot
   class = class_of([11, 11])
   var evening = Evening { class, taste: :agreed, per_judge: 1000, rng: random.new(0) }
   evening.round()
-  expect select(evening.class) fails selection.NeedsVotes { painting_count: 2 }
+  expect select(evening.class) fails selection.NeedsVotes { painting_count: 2, is_any_away: false }
   _ = evening.class.join("Guest")
   evening.per_judge = 3
   evening.finish(6)

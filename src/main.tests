@@ -143,12 +143,12 @@ fn with_class(class: Class, scene: fn()) {
   })
 }
 
-fn expect_wait(shortage: Str) {
+fn expect_wait(shortage: Str, ending: Str = "") {
   expect_error(
     "select",
     1,
     "no selection yet: {shortage}, so run another round of ballots, and add a guest if there are "
-      + "fewer than three judges",
+      + "fewer than three judges{ending}",
   )
 }
 
@@ -158,6 +158,30 @@ test "a painting that's handed in last takes no place until it has had four vote
     studies_and_late_entry("Ann", beaten),
     () => expect_wait("1 painting needs more votes"),
   )
+}
+
+test "a selection that waits says to run bring just when an entered painting is away"
+    with scenarios {
+  var class = studies_and_late_entry("Ann", [])
+  _ = class.enter("Ann", "Gone")
+  class.mark(23, is_away: true)
+  class.withdraw(23)
+  with_class(class, () => {
+    expect_wait("1 painting needs more votes")
+    _ = output_of("away {each(1, 22)}")
+    expect_wait(
+      "1 painting needs more votes",
+      "; run `exhibit bring` to see what's needed from home",
+    )
+  })
+}
+
+test "an away painting keeps its votes and its place" with scenarios {
+  painter = each("Ann", "Dee")
+  with_class(studies_and_late_entry(painter, [10, 10, 11, 11]), () => {
+    _ = output_of("away {each("22", "--all")}")
+    expect output_of("select") == selection_with_late_entry(painter)
+  })
 }
 
 test "a student's only painting needs no votes, if every student can have a place" with scenarios {

@@ -11,13 +11,17 @@ pub const places = 20
 pub const min_votes = 4
 
 // Some paintings haven't had a fair hearing. Naming them would give away their rank.
-pub data NeedsVotes { painting_count: Int }
+pub data NeedsVotes {
+  painting_count: Int,
+  is_any_away: Bool,  // among all that are entered, so that it doesn't hint at which wait
+}
 
 // It takes three judges to be sure that someone may judge each pair.
 pub NeedsVotes is Shown {
   fn text(self) -> Text {
     "no selection yet: {@painting_count.with_noun("painting needs", "paintings need")} more votes, "
       + "so run another round of ballots, and add a guest if there are fewer than three judges"
+      + if @is_any_away { "; run `exhibit bring` to see what's needed from home" } else { "" }
   }
 }
 
@@ -46,7 +50,10 @@ pub fn select(class: Class) -> List<PaintingNumber> {
 
   hanging = leaders(class, ratings.estimate(class.paintings.size, class.votes()))
   painting_count = awaited(class, hanging).size
-  if painting_count > 0 { fail NeedsVotes { painting_count } }
+  if painting_count > 0 {
+    fail NeedsVotes { painting_count, is_any_away: class.away_count() > 0 }
+  }
+
   hanging
 }
 

@@ -11,7 +11,7 @@ fn crowded_class() -> Class {
 test "if there's room for everything, no votes are needed" {
   expect select(class_of([])).is_empty()
   expect select(class_of([15, 5])) == numbers(1, 20)
-  expect select(class_of([15, 6])) fails NeedsVotes { painting_count: 21 }
+  expect select(class_of([15, 6])) fails NeedsVotes { painting_count: 21, is_any_away: false }
 }
 
 test "the least liked student has a place before the favorite has a twentieth" {
@@ -42,7 +42,7 @@ test "a newcomer is left out only after four votes" {
   var class = crowded_class()
   (newcomer, _) = class.enter("Student 0", "Late")
   for _ in 0..3 { vote(edit class, 22, newcomer) }
-  expect select(class) fails NeedsVotes { painting_count: 1 }
+  expect select(class) fails NeedsVotes { painting_count: 1, is_any_away: false }
   vote(edit class, 22, newcomer)
   expect select(class) == numbers(1, 20)
 }
@@ -52,7 +52,7 @@ test "a painting that has never lost isn't left out" {
   (newcomer, _) = class.enter("Student 0", "Late")
   for loser in 2..=12 { vote(edit class, 1, loser) }
   for loser in 2..=5 { vote(edit class, newcomer, loser) }
-  expect select(class) fails NeedsVotes { painting_count: 1 }
+  expect select(class) fails NeedsVotes { painting_count: 1, is_any_away: false }
   vote(edit class, 1, newcomer)
   expect select(class) == numbers(1, 20)
 }
@@ -72,7 +72,7 @@ test "a newcomer that has lost only to the favorite isn't left out" {
   }
 
   vote(edit class, favorite, second)
-  expect select(class) fails NeedsVotes { painting_count: 1 }
+  expect select(class) fails NeedsVotes { painting_count: 1, is_any_away: false }
 
   for _ in 0..4 { vote(edit class, second, 10) }
   expect select(class).last_items(2) == [second, favorite]
