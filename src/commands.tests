@@ -6,7 +6,13 @@ import ./ratings
 // How a judge chooses. Agreeing leaves paintings unbeaten for longest, and so does spite.
 type Taste = agreed | newest | coin | circle | spiteful
 
-type Evening { class: Class, taste: Taste, per_judge: Int, rng: random.Rng }
+type Evening {
+  class: Class,
+  taste: Taste,
+  per_judge: Int,
+  rng: random.Rng,
+  share_taken_home: Percent = 0,  // before each round
+}
 
 fn Evening.choose(edit self, left: PaintingNumber, right: PaintingNumber) -> PaintingNumber {
   prefers_left = match @taste {
@@ -22,6 +28,22 @@ fn Evening.choose(edit self, left: PaintingNumber, right: PaintingNumber) -> Pai
 
 fn losses(class: Class, number: PaintingNumber) -> Int {
   class.votes().count(vote => vote.loser == number)
+}
+
+fn Evening.take_home(edit self) {
+  for number in @class.entered() {
+    if @rng.below(100) < @share_taken_home { _ = mark(edit @class, [number], is_away: true) }
+  }
+}
+
+// Brings back what `bring` asks for, and returns those numbers in the order of its list.
+fn Evening.bring_back(edit self) -> List<PaintingNumber> {
+  asked = bring(@class, [], [], @per_judge)
+    .lines()
+    .filter_map(line => { (try line.cut_text("No. ").1).cut(':').0.to_int() })
+
+  for number in asked { _ = mark(edit @class, [number], is_away: false) }
+  asked
 }
 
 // Prints the slips, checks each line against the saved ballot, and records what's circled.
@@ -75,22 +97,35 @@ fn Evening.finish(edit self, limit: Int) {
       _ = @class.join("Guest {@class.students.size}")
     }
 
+    if @share_taken_home > 0 {
+      @take_home()
+      _ = @bring_back()
+    }
+
     @round()
     rounds += 1
   }
 }
 
+table Habit  | share_taken_home: Percent {
+  leaves_all | 0
+  takes_some | 25
+  takes_all  | 100
+}
+
 type StudentCount = Int where 1 <= it <= 26
 type PaintingCount = Int where 21 <= it <= 32
+type FewPaintings = Int where 1 <= it <= 4
 type Percent = Int where 0 <= it <= 100
 type PerJudge = Int where 1 <= it <= 8
 
-test "a selection that waits comes, in a class of any shape" (
+test "a selection that waits comes, in a class of any shape that brings what it's asked to" (
   student_count: StudentCount,
   painting_count: PaintingCount,
   first_students_share: Percent,
   taste: Taste,
   per_judge: PerJudge,
+  habit: Habit,
   seed: Int,
 ) {
   set_time_limit(120s)
@@ -105,7 +140,14 @@ test "a selection that waits comes, in a class of any shape" (
   // Where a pair has just one judge, the estimate can go on favoring its loser. The winner is then
   // awaited until it runs out of pairs, at two a round, and a guest joins.
   if student_count <= 3 { limit += painting_count }
-  var evening = Evening { class: class_of(counts), taste, per_judge, rng }
+  var evening = Evening {
+    class: class_of(counts),
+    taste,
+    per_judge,
+    rng,
+    share_taken_home: habit.share_taken_home,
+  }
+
   evening.finish(limit)
 
   // A withdrawal takes votes away from others, and newcomers have none.
@@ -115,6 +157,39 @@ test "a selection that waits comes, in a class of any shape" (
   }
 
   evening.finish(limit)
+}
+
+test "bring asks for the away paintings on the slips for a full room, and then those are the slips" (
+  counts: [FewPaintings; 12],
+  share_taken_home: Percent,
+  taste: Taste,
+  per_judge: PerJudge,
+  seed: Int,
+) {
+  set_time_limit(120s)
+  class = class_of(counts.map(count => Int(count)))
+  var evening = Evening { class, taste, per_judge, rng: random.new(seed), share_taken_home }
+  for week in 0..6 {
+    _ = evening.class.enter("Student {evening.rng.below(counts.size)}", "Late {week}")
+    evening.take_home()
+
+    var full_room = copy evening.class
+    _ = mark(edit full_room, [], is_away: false)
+    sheet = ballots(edit full_room, [], [], per_judge)
+    var needed = List<PaintingNumber>()
+    for student in 0..counts.size {
+      for index, painting in evening.class.paintings {
+        is_on_slip = sheet.contains("No. {index + 1} ") or sheet.contains("No. {index + 1}\n")
+        if painting.painter == student and painting.is_away and is_on_slip {
+          needed.push(index + 1)
+        }
+      }
+    }
+
+    expect evening.bring_back() == needed
+    expect ballots(edit evening.class, [], [], per_judge) == sheet
+    evening.round()
+  }
 }
 
 test "a selection comes within a few rounds of the fewest that could give everything four votes" {

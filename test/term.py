@@ -16,6 +16,7 @@ class Term:
         self.questions, self.answered = {}, set()
         self.votes, self.losses = collections.Counter(), collections.Counter()
         self.late = []
+        self.away = set()
         self.run("join", *self.students)
 
     def run(self, *arguments, allowed=(0,)):
@@ -32,10 +33,27 @@ class Term:
             self.painter[int(number)] = student
             self.merit[int(number)] = self.rng.gauss(0, 1.5)
 
+    def take_home(self, share):
+        numbers = self.rng.sample(sorted(self.painter), int(share * len(self.painter)))
+        self.run("away", *map(str, numbers))
+        self.away.update(numbers)
+
+    def bring(self, each):
+        notice = self.run("bring", "--each", str(each)).stdout
+        numbers = re.findall(r"please bring No\. (\d+)", notice)
+        assert set(map(int, numbers)) <= self.away
+        self.run("back", *numbers)
+        self.away -= set(map(int, numbers))
+
     def week(self, each):
         """Prints ballots. One in ten is lost, and one in ten comes back a week late."""
         returned, self.late = self.late, []
-        for line in self.run("ballots", "--each", str(each)).stdout.splitlines():
+        sheet = self.run("ballots", "--each", str(each)).stdout
+        shown = sorted(set(map(int, re.findall(r"No\. (\d+)", sheet))))
+        assert self.away.isdisjoint(shown)
+        rows = [", ".join(map(str, shown[at:at + 10])) for at in range(0, len(shown), 10)]
+        assert sheet.startswith("".join(f"Set out: {row}\n" for row in rows) + "- - -")
+        for line in sheet.splitlines():
             if heading := re.match(r"For (.*): which", line):
                 judge = heading[1]
             elif "Ballot" in line:
@@ -93,6 +111,17 @@ def ordinary_term():
     term.finish()
 
 
+def term_with_paintings_at_home():
+    term = Term("at home", 14)
+    for week in range(12):
+        for _ in range(6 if week < 9 else 0):
+            term.enter(term.rng.choice(term.students), 1)
+        term.week(3)
+        term.take_home(1)
+        term.bring(3)
+    term.finish()
+
+
 def whole_school():
     """Far more than a class: 100 students, 1,000 paintings and about 10,000 ballots."""
     term = Term("school", 100)
@@ -101,6 +130,11 @@ def whole_school():
     for _ in range(10):
         term.week(10)
     term.finish()
+
+    term.take_home(0.5)
+    term.finish()
+    term.week(10)
+    term.bring(10)
 
 
 def unanimous_class():
@@ -116,5 +150,6 @@ def unanimous_class():
 
 
 ordinary_term()
+term_with_paintings_at_home()
 whole_school()
 unanimous_class()
