@@ -1,7 +1,7 @@
 // What each command does to a class, and the text that it prints. Nothing here uses a port.
 import ./class {
   Ballot, BallotNumber, Class, Painting, PaintingNumber, Question, Refusal, StudentId, is_askable,
-  is_open,
+  is_open, keeps_marks,
 }
 import ./names { Name }
 import ./planner
@@ -41,6 +41,7 @@ pub fn leave(edit class: Class, student: Str) -> Text {
 
 pub fn enter(edit class: Class, student: Str, titles: [Name]) -> Text {
   claim if succeeds { adds_entries(old class, class, student, titles) }
+  claim keeps_marks(old class.paintings, class.paintings)
 
   var report = ""
   for at, title in titles {
