@@ -1,7 +1,7 @@
 // Decides which paintings hang.
 part proofs/selection
 
-import ./class { Class, Painting, PaintingNumber, StudentId, Vote }
+import ./class { Class, Painting, PaintingNumber, StudentId, Vote, differ_only_in_marks }
 import ./defeats { betters }
 import ./ratings { Rating }
 
@@ -39,6 +39,7 @@ pub fn select(class: Class) -> List<PaintingNumber> {
   spec votes = class.votes()
   spec leading = leaders(class, ratings.estimate(class.paintings.size, votes))
   claim if succeeds { result == leading }
+  claim succeeds == awaited(class, leading).is_empty()
   claim succeeds == every number in class.entered() {
     if leading.has(number) {
       had_four_votes(votes, number) or is_sure_of_place(class, number)
@@ -66,6 +67,20 @@ pub proof fn no_place_is_taken_unjudged(class: Class, rated: [Rating]) {
     }
   } by {
     sure_paintings_hang(class, class.entered(), leaders(class, rated))
+  }
+}
+
+// Marking paintings away or back never changes which ones hang, or whether the selection waits.
+pub proof fn marks_decide_nothing(a: Class, b: Class) {
+  require differ_only_in_marks(a, b)
+  claim if select(a) returns hanging and select(b) returns other { hanging == other } by {
+    same_standing(a, b)
+  }
+
+  claim if select(a) returns _ and select(b) fails _ { false } by {
+    same_standing(a, b)
+    spec waiting = awaited(b, leaders(b, ratings.estimate(b.paintings.size, b.votes())))
+    prove waiting.size > 0 and waiting.has(waiting[0])
   }
 }
 
@@ -97,24 +112,28 @@ fn is_sure_of_place(class: Class, number: PaintingNumber) -> Bool {
 
 // Whether the paintings in `ahead` would leave this one no place, even if it beat all the rest.
 pub fn is_crowded_out(class: Class, ahead: Set<PaintingNumber>, number: PaintingNumber) -> Bool {
-  // Its painter's best competes only for a first place. Any other competes for what's left when
-  // each student who has a painting entered has had one.
-  spec firsts = painters_among(class, ahead)
-  claim result
-    == if firsts.has(class.paintings[number - 1].painter) {
-      ahead.size - firsts.size >= 20 - entrants(class).size
-    } else {
-      firsts.size >= 20
-    }
+  claim result == leaves_no_place(class, ahead, number)
 
   painters_ahead = Set.of(ahead.map(other => class.paintings[other - 1].painter))
-  proof same_size(painters_ahead, firsts)
+  proof same_size(painters_ahead, painters_among(class, ahead))
   if not painters_ahead.has(class.paintings[number - 1].painter) {
     return painters_ahead.size >= places
   }
 
   // It isn't its painter's best, so it comes after every entrant's first place.
   entrant_count(class) + (ahead.size - painters_ahead.size) >= places
+}
+
+// Its painter's best competes only for a first place. Any other competes for what's left when each
+// student who has a painting entered has had one.
+spec fn leaves_no_place(class: Class, ahead: Set<PaintingNumber>, number: PaintingNumber) -> Bool {
+  painting = class.paintings.get(number - 1) else return false
+  firsts = painters_among(class, ahead)
+  if firsts.has(painting.painter) {
+    ahead.size - firsts.size >= 20 - entrants(class).size
+  } else {
+    firsts.size >= 20
+  }
 }
 
 fn entrant_count(class: Class) -> Int {
@@ -147,16 +166,19 @@ pub fn leaders(class: Class, rated: [Rating]) -> List<PaintingNumber> {
   // Rounding keeps the last digits of the arithmetic from deciding a tie. The sort is stable, so
   // a tie goes to the painting that was entered first.
   ranked = class.entered().sorted_by(number => -(rated[number - 1].score * 1e6).round())
-  allot(class.paintings, ranked).sorted()
+  allot(class.paintings.map(painting => painting.painter), ranked).sorted()
 }
 
 // Gives places to each student's best painting, and then to the others, in the order of `ranked`.
-fn allot(paintings: [Painting], ranked: [PaintingNumber]) -> List<PaintingNumber> {
+// It's told only who painted each one, so that nothing else about a painting can sway it.
+fn allot(painters: [StudentId], ranked: [PaintingNumber]) -> List<PaintingNumber> {
   proved require ranked.all_distinct(number => number)
   claim result.size == min(20, ranked.size)
   claim every number in result { ranked.has(number) }
   claim result.all_distinct(number => number)
-  claim is_shared_fairly(paintings, ranked, result)
+  claim result.all_distinct(number => painters.get(number - 1)) or every number in ranked {
+    any hung in result { painters.get(hung - 1) == painters.get(number - 1) }
+  }
 
   var firsts = List<PaintingNumber>(), others = List<PaintingNumber>()
   for at, number in ranked {
@@ -164,15 +186,12 @@ fn allot(paintings: [Painting], ranked: [PaintingNumber]) -> List<PaintingNumber
     invariant every n in firsts { ranked[..at].has(n) and not others.has(n) }
     invariant every n in others { ranked[..at].has(n) }
     invariant firsts.all_distinct(n => n) and others.all_distinct(n => n)
-    invariant every a in firsts {
-      every b in firsts { a == b or not same_painter(paintings, a, b) }
-    }
-
+    invariant firsts.all_distinct(first => painters.get(first - 1))
     invariant every done in ranked[..at] {
-      any first in firsts { same_painter(paintings, first, done) }
+      any first in firsts { painters.get(first - 1) == painters.get(done - 1) }
     }
 
-    has_first = firsts.any(first => paintings[first - 1].painter == paintings[number - 1].painter)
+    has_first = firsts.any(first => painters[first - 1] == painters[number - 1])
     if has_first { others.push(number) } else { firsts.push(number) }
   }
 

@@ -34,3 +34,69 @@ proof fn same_size(found: Set<StudentId>, listed: [StudentId]) {
   pigeonhole(found.keys(), id => id, listed)
   pigeonhole(listed, id => id, found.keys())
 }
+
+// Whatever the marks are, the same paintings lead, and the same ones are awaited.
+pub proof fn same_standing(a: Class, b: Class) {
+  require differ_only_in_marks(a, b)
+  claim a.entered() == b.entered() and a.votes() == b.votes()
+
+  spec rated = ratings.estimate(a.paintings.size, a.votes())
+  claim leaders(a, rated) == leaders(b, rated)
+  claim if awaited(a, leaders(a, rated)) returns in_a
+      and awaited(b, leaders(b, rated)) returns in_b {
+    every number: Int { in_a.has(number) == in_b.has(number) }
+  }
+
+  same_votes(a, b)
+  same_leaders(a, b, rated)
+  same_awaited(a, b, leaders(a, rated))
+}
+
+proof fn same_votes(a: Class, b: Class) {
+  require differ_only_in_marks(a, b)
+  claim a.entered() == b.entered() and a.votes() == b.votes()
+}
+
+proof fn same_leaders(a: Class, b: Class, rated: [Rating]) {
+  require differ_only_in_marks(a, b), a.entered() == b.entered()
+  claim leaders(a, rated) == leaders(b, rated)
+
+  prove a.paintings.map(painting => painting.painter)
+    == b.paintings.map(painting => painting.painter)
+}
+
+proof fn same_awaited(a: Class, b: Class, hanging: [PaintingNumber]) {
+  require differ_only_in_marks(a, b), a.entered() == b.entered(), a.votes() == b.votes()
+  claim if awaited(a, hanging) returns in_a and awaited(b, hanging) returns in_b {
+    every number: Int { in_a.has(number) == in_b.has(number) }
+  }
+
+  prove every id: Int { has_entry(a, id) == has_entry(b, id) }
+  prove entrants(a) == entrants(b)
+  prove every number: Int { is_only_entry(a, number) == is_only_entry(b, number) }
+  prove every ahead: Set<PaintingNumber> {
+    every number: Int {
+      leaves_no_place(a, ahead, number) == leaves_no_place(b, ahead, number)
+    }
+  } by {
+    same_crowding(a, b, ahead)
+  }
+}
+
+proof fn same_crowding(a: Class, b: Class, ahead: Set<PaintingNumber>) {
+  require differ_only_in_marks(a, b), entrants(a) == entrants(b)
+  claim every number: Int {
+    leaves_no_place(a, ahead, number) == leaves_no_place(b, ahead, number)
+  }
+
+  prove every other: Int {
+    a.paintings.get(other - 1)?.painter == b.paintings.get(other - 1)?.painter
+  }
+
+  prove every id: Int {
+    painters_among(a, ahead).has(id) == painters_among(b, ahead).has(id)
+  }
+
+  pigeonhole(painters_among(a, ahead), id => id, painters_among(b, ahead))
+  pigeonhole(painters_among(b, ahead), id => id, painters_among(a, ahead))
+}
