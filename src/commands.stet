@@ -1,10 +1,11 @@
 // What each command does to a class, and the text that it prints. Nothing here uses a port.
 import ./class {
-  Ballot, BallotNumber, Class, Painting, PaintingNumber, Question, Refusal, StudentId, is_askable,
-  is_open, keeps_marks,
+  Ballot, BallotNumber, Class, Painting, PaintingNumber, Question, Refusal, StudentId,
+  differ_only_in_marks, is_askable, is_open, keeps_marks,
 }
 import ./names { Name }
 import ./planner
+import ./ratings
 import ./selection
 import ./slips
 
@@ -216,6 +217,32 @@ fn to_bring(class: Class, questions: [Question]) -> List<PaintingNumber> {
       number => class.is_away(number) and questions.any(question => question.is_about(number))
     )
     .sorted_by(number => (class.paintings[number - 1].painter, number))
+}
+
+// If the class brings what it's asked to, and takes nothing else home, then the next round works on
+// a selection that waits.
+pub proof fn bringing_is_enough(was: Class, now: Class, judges: [StudentId], per_judge: Int) {
+  require per_judge >= 1, differ_only_in_marks(was, now)
+
+  spec hanging = selection.leaders(now, ratings.estimate(now.paintings.size, now.votes()))
+  claim if was.with_everything_here() returns full_room
+      and planner.plan(full_room, judges, per_judge) returns wished
+      and to_bring(was, wished) returns asked
+      and (every index, painting in now.paintings {
+        not painting.is_away or (was.paintings[index].is_away and not asked.has(index + 1))
+      })
+      and planner.plan(now, judges, per_judge) returns questions
+      and selection.select(now) fails _
+      and selection.awaited(now, hanging) returns awaited
+      and selection.awaited(full_room, hanging) returns _ {
+    planner.works_on(now, awaited, judges, questions)
+  } by {
+    spec full_room = was.with_everything_here()
+    spec wished = planner.plan(full_room, judges, per_judge)
+    prove every question in wished { is_open(now, question) }
+    prove every question in wished { is_askable(now, question) }
+    planner.waiting_is_worked_on(now, full_room, judges, per_judge)
+  }
 }
 
 fn requests(class: Class, numbers: [PaintingNumber]) -> Text {

@@ -1,7 +1,6 @@
 // Plays on from a selection that waits, with judges who see only what's printed.
 import random
 import ./classes { class_of, numbers, vote_in_order }
-import ./ratings
 
 // How a judge chooses. Agreeing leaves paintings unbeaten for longest, and so does spite.
 type Taste = agreed | newest | coin | circle | spiteful

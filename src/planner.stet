@@ -8,10 +8,13 @@
 part proofs/planner
 
 import random
-import ./class { Ballot, Class, PaintingNumber, Question, StudentId, Vote, is_askable }
+import ./class {
+  Ballot, Class, PaintingNumber, Question, StudentId, Vote, differ_only_in_marks, is_askable,
+  is_open,
+}
 import ./defeats
 import ./ratings { Rating }
-import ./selection { had_hearing }
+import ./selection { had_four_votes }
 
 // A painting that's in the running.
 type Prospect {
@@ -58,8 +61,8 @@ pub fn plan(class: Class, judges: [StudentId], per_judge: Int) -> List<Question>
     }
   }
 
-  // No round is wasted while the selection waits. It asks about a painting that hasn't had its
-  // hearing, unless these judges have no pair left with the ones that it waits for.
+  // No round is wasted while the selection waits. It asks about a painting that's awaited or lacks
+  // four votes, unless these judges have no pair left on one among the paintings that are here.
   spec votes = class.votes()
   spec awaited = selection.awaited(
     class,
@@ -69,7 +72,7 @@ pub fn plan(class: Class, judges: [StudentId], per_judge: Int) -> List<Question>
     if per_judge >= 1
         and judges.has(left.judge)
         and is_askable(class, left)
-        and is_awaited(awaited, left) {
+        and is_about_unheard(votes, awaited, left) {
       asks_about_unheard(votes, awaited, result)
     }
   }
@@ -97,7 +100,7 @@ pub fn plan(class: Class, judges: [StudentId], per_judge: Int) -> List<Question>
     invariant asks_about_unheard(votes, awaited, questions)
       or wants_hearings(votes, awaited, round.prospects)
     invariant asks_about_unheard(votes, awaited, questions) or every judge in judges {
-      (turn == 0 and waiting.has(judge)) or cannot_help(class, awaited, judge)
+      (turn == 0 and waiting.has(judge)) or cannot_help(class, votes, awaited, judge)
     }
 
     invariant every judge in waiting { judges.has(judge) }
@@ -112,7 +115,7 @@ pub fn plan(class: Class, judges: [StudentId], per_judge: Int) -> List<Question>
       invariant asks_about_unheard(votes, awaited, questions)
         or wants_hearings(votes, awaited, round.prospects)
       invariant asks_about_unheard(votes, awaited, questions) or every other in judges {
-        in_turn[at..].has(other) or cannot_help(class, awaited, other)
+        in_turn[at..].has(other) or cannot_help(class, votes, awaited, other)
       }
 
       invariant every other in waiting { judges.has(other) }
@@ -355,12 +358,12 @@ fn Round.pair_worth(self, a: Prospect, b: Prospect) -> F64 {
   (a.worth() + b.worth()) * ratings.information(a.rating, b.rating) * weight
 }
 
-spec fn is_awaited(awaited: [PaintingNumber], question: Question) -> Bool {
-  awaited.has(question.low) or awaited.has(question.high)
+spec fn is_about_unheard(votes: [Vote], awaited: [PaintingNumber], question: Question) -> Bool {
+  lacks_votes(votes, awaited, question.low) or lacks_votes(votes, awaited, question.high)
 }
 
 spec fn lacks_votes(votes: [Vote], awaited: [PaintingNumber], number: PaintingNumber) -> Bool {
-  awaited.has(number) or not had_hearing(votes, number)
+  awaited.has(number) or not had_four_votes(votes, number)
 }
 
 pub spec fn asks_about_unheard(
@@ -368,25 +371,54 @@ pub spec fn asks_about_unheard(
   awaited: [PaintingNumber],
   questions: [Question],
 ) -> Bool {
-  any question in questions {
-    lacks_votes(votes, awaited, question.low) or lacks_votes(votes, awaited, question.high)
+  any question in questions { is_about_unheard(votes, awaited, question) }
+}
+
+// Whether these questions ask about a painting that lacks votes, or else the judges have run out of
+// pairs on one that's awaited, counting the paintings that are away.
+pub spec fn works_on(
+  class: Class,
+  awaited: [PaintingNumber],
+  judges: [StudentId],
+  questions: [Question],
+) -> Bool {
+  asks_about_unheard(class.votes(), awaited, questions) or any number in awaited {
+    every left: Question {
+      not (judges.has(left.judge)
+        and is_open(class, left)
+        and (left.low == number or left.high == number))
+    }
   }
 }
 
-// A selection that waits is being worked on: the next round asks about a painting that lacks votes,
-// unless these judges have run out of pairs on one that it waits for.
-pub proof fn waiting_is_worked_on(class: Class, judges: [StudentId], per_judge: Int) {
-  require per_judge >= 1
-  claim if plan(class, judges, per_judge) returns questions and selection.select(class) fails _ {
-    votes = class.votes()
-    hanging = selection.leaders(class, ratings.estimate(class.paintings.size, votes))
-    awaited = selection.awaited(class, hanging)
-    asks_about_unheard(votes, awaited, questions) or any number in awaited {
-      every left: Question {
-        not (judges.has(left.judge)
-          and is_askable(class, left)
-          and (left.low == number or left.high == number))
-      }
+// A selection that waits is being worked on, if the paintings in the plan for a full room are here.
+pub proof fn waiting_is_worked_on(
+  class: Class,
+  full_room: Class,
+  judges: [StudentId],
+  per_judge: Int,
+) {
+  require per_judge >= 1, differ_only_in_marks(class, full_room)
+  require every painting in full_room.paintings { not painting.is_away }
+
+  spec votes = class.votes()
+  spec hanging = selection.leaders(class, ratings.estimate(class.paintings.size, votes))
+  claim if plan(full_room, judges, per_judge) returns wished
+      and (every question in wished { is_askable(class, question) })
+      and plan(class, judges, per_judge) returns questions
+      and selection.select(class) fails _
+      and selection.awaited(class, hanging) returns awaited
+      and selection.awaited(full_room, hanging) returns _ {
+    works_on(class, awaited, judges, questions)
+  } by {
+    selection.same_standing(class, full_room)
+    spec waiting = selection.awaited(class, hanging)
+    spec waiting_there = selection.awaited(full_room, hanging)
+    prove every number: Int { waiting.has(number) == waiting_there.has(number) }
+    prove waiting.size > 0 and waiting.has(waiting[0])
+    prove every left: Question { is_open(class, left) == is_askable(full_room, left) }
+    prove if asks_about_unheard(votes, waiting_there, plan(full_room, judges, per_judge)) {
+      asks_about_unheard(votes, waiting, plan(class, judges, per_judge))
     }
   }
 }

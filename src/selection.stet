@@ -200,11 +200,11 @@ fn allot(painters: [StudentId], ranked: [PaintingNumber]) -> List<PaintingNumber
   queue
 }
 
-pub spec fn had_hearing(votes: [Vote], number: PaintingNumber) -> Bool {
+spec fn had_hearing(votes: [Vote], number: PaintingNumber) -> Bool {
   had_four_votes(votes, number) and any vote in votes { vote.loser == number }
 }
 
-spec fn had_four_votes(votes: [Vote], number: PaintingNumber) -> Bool {
+pub spec fn had_four_votes(votes: [Vote], number: PaintingNumber) -> Bool {
   votes.count(vote => vote.winner == number or vote.loser == number) >= 4
 }
 

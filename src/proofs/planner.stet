@@ -63,14 +63,10 @@ spec fn may_pair(round: Round, judge: StudentId, i: Int, j: Int) -> Bool {
   }
 }
 
-// Whether votes are wanted only for paintings that lack them, and for all that are awaited.
+// Whether votes are wanted for just the paintings that lack them.
 spec fn wants_hearings(votes: [Vote], awaited: [PaintingNumber], prospects: [Prospect]) -> Bool {
   every prospect in prospects {
-    if prospect.votes_wanted == 0 {
-      not awaited.has(prospect.number)
-    } else {
-      lacks_votes(votes, awaited, prospect.number)
-    }
+    (prospect.votes_wanted != 0) == lacks_votes(votes, awaited, prospect.number)
   }
 }
 
@@ -81,9 +77,14 @@ spec fn is_wanted(prospects: [Prospect], question: Question) -> Bool {
   }
 }
 
-spec fn cannot_help(class: Class, awaited: [PaintingNumber], judge: StudentId) -> Bool {
+spec fn cannot_help(
+  class: Class,
+  votes: [Vote],
+  awaited: [PaintingNumber],
+  judge: StudentId,
+) -> Bool {
   every left: Question {
-    not (left.judge == judge and is_askable(class, left) and is_awaited(awaited, left))
+    not (left.judge == judge and is_askable(class, left) and is_about_unheard(votes, awaited, left))
   }
 }
 
@@ -106,7 +107,7 @@ proof fn askable_questions_remain(
     or any left: Question { left.judge == judge and may_ask(round, left) }
   claim if wants_hearings(votes, awaited, round.prospects)
       and not asks_about_unheard(votes, awaited, planned) {
-    cannot_help(class, awaited, judge) or any left: Question {
+    cannot_help(class, votes, awaited, judge) or any left: Question {
       left.judge == judge and may_ask(round, left) and is_wanted(round.prospects, left)
     }
   }
