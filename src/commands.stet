@@ -239,7 +239,6 @@ pub proof fn bringing_is_enough(was: Class, now: Class, judges: [StudentId], per
   } by {
     spec full_room = was.with_everything_here()
     spec wished = planner.plan(full_room, judges, per_judge)
-    prove every question in wished { is_open(now, question) }
     prove every question in wished { is_askable(now, question) }
     planner.waiting_is_worked_on(now, full_room, judges, per_judge)
   }

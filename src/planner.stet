@@ -414,7 +414,6 @@ pub proof fn waiting_is_worked_on(
     selection.same_standing(class, full_room)
     spec waiting = selection.awaited(class, hanging)
     spec waiting_there = selection.awaited(full_room, hanging)
-    prove every number: Int { waiting.has(number) == waiting_there.has(number) }
     prove waiting.size > 0 and waiting.has(waiting[0])
     prove every left: Question { is_open(class, left) == is_askable(full_room, left) }
     prove if asks_about_unheard(votes, waiting_there, plan(full_room, judges, per_judge)) {

@@ -1,4 +1,4 @@
-// The counting that the selection's own proofs use.
+// The counting and comparing behind the selection's proofs.
 part of selection
 
 // However the places are filled, if they're shared fairly, they go to these paintings.
@@ -48,21 +48,12 @@ pub proof fn same_standing(a: Class, b: Class) {
   }
 
   same_votes(a, b)
-  same_leaders(a, b, rated)
   same_awaited(a, b, leaders(a, rated))
 }
 
 proof fn same_votes(a: Class, b: Class) {
   require differ_only_in_marks(a, b)
   claim a.entered() == b.entered() and a.votes() == b.votes()
-}
-
-proof fn same_leaders(a: Class, b: Class, rated: [Rating]) {
-  require differ_only_in_marks(a, b), a.entered() == b.entered()
-  claim leaders(a, rated) == leaders(b, rated)
-
-  prove a.paintings.map(painting => painting.painter)
-    == b.paintings.map(painting => painting.painter)
 }
 
 proof fn same_awaited(a: Class, b: Class, hanging: [PaintingNumber]) {
@@ -97,6 +88,7 @@ proof fn same_crowding(a: Class, b: Class, ahead: Set<PaintingNumber>) {
     painters_among(a, ahead).has(id) == painters_among(b, ahead).has(id)
   }
 
+  // Each list has the other's painters, so they're the same size.
   pigeonhole(painters_among(a, ahead), id => id, painters_among(b, ahead))
   pigeonhole(painters_among(b, ahead), id => id, painters_among(a, ahead))
 }
