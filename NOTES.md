@@ -48,8 +48,8 @@ None.
 - Only `list` says "(away)".
 - `ballots` or `bring` with both named judges and `--absent` is a wrong command line, and saves
   nothing.
-- Each judge gets `--each` ballots, or all the pairs that they have left among the paintings that are
-  here. The cutoff that they aim at is the whole class's, away paintings included.
+- Each judge gets `--each` ballots, or all the pairs that they have left among the paintings that
+  are here. The cutoff that they aim at is the whole class's, away paintings included.
 - Above the slips, "Set out:" lists their paintings once each, in number order and ten to a line.
 - If the judges' only pairs left need a painting that's away, `ballots` refuses, and says to run
   `exhibit bring`.

@@ -16,7 +16,7 @@ Build it with `stet release -o out/exhibit`, and put out/ on your PATH.
 
 A student's entered paintings have different titles, so for a second "Untitled", type "Untitled 2".
 
-A slip looks like this:
+The sheet begins with the paintings to set out, as in `Set out: 1, 2, 3, 4`. A slip looks like this:
 
     For Bea: which should hang? Circle one on each line.
 
@@ -29,6 +29,17 @@ Type in what comes back as BALLOT=PAINTING, and at term's end ask for the list:
     exhibit record 2=4 3=1 4=2
     exhibit select
 
+Slips ask only about the paintings that are in the room, so mark those that go home. They keep their
+votes and can still hang, and `select` waits for them as for any other.
+
+    exhibit away 2 4                         # or --all
+    exhibit bring                            # pin this up: who should bring what next week
+    exhibit back 4                           # next week, before the ballots; or --all
+
+Run `bring` after recording the evening's choices, with the judges and options that you expect to
+give `ballots`. If its paintings come and nothing else changes, the slips are the ones that you'd
+get with everything here.
+
 `select` won't leave a painting out until it has had four votes, and the paintings that have beaten
 it, directly or through others, would leave it no place. Nor will it hang one on fewer than four
 votes, unless that one would hang even if it were rated last. If it says that votes are needed, run
@@ -37,9 +48,9 @@ may run out of pairs first, and then a guest has to join. A class of two usually
 
 | To | Run |
 |-|-|
-| see every painting and its number | `exhibit list` |
+| see every painting, its number and whether it's away | `exhibit list` |
 | give each judge five ballots, and not three | `exhibit ballots --each 5` |
-| skip someone who's away | `exhibit ballots --absent Cy` |
+| skip someone who's absent | `exhibit ballots --absent Cy` |
 | skip two, with `--absent` before each | `exhibit ballots --absent Cy --absent Bea` |
 | print for just these judges, without `--absent` | `exhibit ballots Ann Bea` |
 | add a guest who only judges | `exhibit join "Ms Ito"` |
@@ -66,9 +77,13 @@ finish is only tested.
   every class that keeps them.
 - The votes match the returned ballots one for one, leaving out those on a withdrawn painting.
 - The slips show the class that was saved. Under a name are only that student's ballots, each with
-  its own number and its two paintings.
-- Every printed ballot is blank, and is about two entered paintings. Each judge who is there and has
-  a pair left gets at least one, and `ballots` says that no pair is left only when none is.
+  its own number and its two paintings. The lines above them list just those paintings, once each.
+- Every printed ballot is blank, and is about two entered paintings that aren't away. Each judge who
+  is there and has a pair left among those gets at least one.
+- `ballots` suggests a guest only when the judges have no pair left, even with everything here. It
+  says to run `bring` only when they have some, and each needs a painting that's away.
+- `bring` lists just the away paintings on the ballots that would be planned with everything here,
+  by painter and then by number, and prints nothing else about them. It saves nothing.
 
 **Changes**
 - No command alters a student's name, a painting's painter or title, or a ballot's judge or pair.
@@ -76,6 +91,8 @@ finish is only tested.
 - Only `enter` adds a painting. It enters each title that it's given, under the student that it's
   given, and nothing else. Only `withdraw` takes one out, and only `restore` puts one back. Each
   acts on just the one that it's given.
+- Only `away` and `back` change whether a painting is away, and a new one is here. They mark just
+  the paintings that they're given, or every entered one. If a number isn't entered, they refuse.
 - `restore` refuses only an unknown number, or a withdrawn painting whose painter has another
   entered with its title.
 - If each student's entered paintings have different titles, every command keeps them so, and
@@ -99,10 +116,13 @@ finish is only tested.
 - Every painting that hangs has had at least four votes, unless twenty or fewer are entered, or it's
   its painter's only entry and twenty or fewer students have one. Any that hangs on fewer votes
   would hang however the paintings were rated.
-- The selection waits for nothing else. The count in its message is only tested.
-- While it waits, every round asks about a painting that it's waiting for, or one that lacks four
-  votes or a loss, unless the judges who are there have run out of pairs on one that it's waiting
-  for. How soon it comes is only tested.
+- The selection waits for nothing else. The count in its message, and when that says to run `bring`,
+  are only tested.
+- Which paintings are away makes no difference to which ones hang, or to whether it waits.
+- While it waits, a round asks about a painting that it's waiting for, or one that lacks four votes,
+  unless the judges who are there have run out of pairs on one that it's waiting for. That's if
+  nothing is away, or if all that changed since `bring` is that its paintings came back, and the
+  judges and `--each` are the same. That the selection comes, and how soon, is only tested.
 - `select` prints a heading, and then each painting's number, title and painter in the order of the
   numbers. So it shows no rank.
 
@@ -113,14 +133,18 @@ finish is only tested.
   random pairs do. The result is still an estimate, and close calls can go either way.
 - That judges who all agree get just the selection that they would if they'd compared every pair,
   even with late entries and lost slips.
-- That each judge gets as many ballots as `--each` says.
-- That a selection which waits comes, if the slips are returned and a guest joins when pairs run
-  out or there are just two students. It's tried on classes of 1 to 26 students and 21 to 34
-  paintings, however they're shared out, with five kinds of judge. In six evenly shared classes it
-  comes within four rounds of the fewest that could give every painting four votes, and within two
-  if the judges often disagree.
-- That `ballots` refuses named judges together with `--absent`.
+- That each judge gets as many ballots as `--each` says, or all their pairs that are here.
+- That once the paintings on `bring`'s list are back, the slips are those for everything here.
+- That a selection which waits comes, if the class brings what it's asked to, the slips are returned
+  and a guest joins when pairs run out or there are just two students. It's tried on classes of 1 to
+  26 students and 21 to 34 paintings, however they're shared out, with five kinds of judge, and with
+  none, some or all of the paintings going home each week. In six evenly shared classes with nothing
+  away, it comes within four rounds of the fewest that could give every painting four votes, and
+  within two if the judges often disagree.
+- That `ballots` and `bring` refuse named judges together with `--absent`, and that `away` and
+  `back` take either numbers or `--all`.
 - The other commands' messages, including the numbers that `enter` prints, and all error messages.
 - Saving: a crash, a power cut or two commands at once lose no recorded choice, and `join` doesn't
   replace a class that's there.
-- Size: test/term.py runs 100 students, 1,000 paintings and about 10,000 ballots through the program.
+- Size: test/term.py runs 100 students, 1,000 paintings and about 10,000 ballots through the
+  program.
