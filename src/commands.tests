@@ -158,7 +158,7 @@ test "a selection that waits comes, in a class of any shape that brings what it'
   evening.finish(limit)
 }
 
-test "bring asks for the away paintings on the slips for a full room, and then those are the slips" (
+test "bring asks for what a full room's slips need from home, and then those are the slips" (
   counts: [FewPaintings; 12],
   share_taken_home: Percent,
   taste: Taste,
