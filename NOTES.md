@@ -1,7 +1,10 @@
 # Notes
 
 ## Open questions about the spec
-None.
+- What should `reassign` do if the new painter has already voted on the painting? The ticket lets
+  it go to anyone, with its votes. But counting that vote breaks rule 1, and dropping it breaks
+  rule 7. For now it's refused, and the message gives the ballots for the organizer to erase. Should
+  `reassign` set those votes aside by itself?
 
 ## Rules that must always hold
 1. Nobody judges their own painting.
@@ -12,7 +15,7 @@ None.
 6. Nobody's rank is published.
 7. A choice that has been recorded is never lost or changed, unless the organizer erases it.
 8. One name is one student.
-9. A painting keeps its number, painter and title, and stays entered until it's withdrawn.
+9. A painting keeps its number and title, and stays entered until it's withdrawn.
 10. A slip shows the saved ballots of the student who is named on it.
 11. If the class brings what `bring` asks for before each round of ballots, a selection that waits
     comes, unless the judges run out of pairs.
@@ -22,6 +25,8 @@ None.
 14. No slip that's printed asks about a painting that's away.
 15. Marking paintings away or back never changes which ones `select` lists, or whether it waits.
 16. Only `away` and `back` change whether a painting is away. A new one is here.
+17. Only `reassign` changes a painting's painter, and only for the painting that it's given.
+18. A `reassign` that's refused changes nothing.
 
 ## Other rules that a user would notice
 - Names that have the same words are one student, whatever their case, extra spaces, way of typing
@@ -29,7 +34,8 @@ None.
   "Paula" are two students, and so are "Mary Ann" and "MaryAnn". Two students with one name need an
   initial.
 - A class.json that breaks rule 1, 2 or 8 is refused by every command, until it's mended by hand.
-  The message doesn't say which entry is at fault.
+  The message doesn't say which entry is at fault. A ballot on its judge's own painting has to be
+  blank and marked as void, and no other may have that mark.
 - A new name or title needs a character that can be seen.
 - A student's entered paintings have different titles. Entering one again gives its old number, and
   adds nothing.
@@ -39,6 +45,15 @@ None.
   are entered, so `restore` brings votes back, even those that were recorded while it was out.
 - Restoring a painting that's entered prints the same line, and changes nothing. A withdrawn one is
   refused if its painter has another entered with its title, and the message gives that number.
+- `reassign` gives an entered painting to anyone who has joined, even a guest or one who has left.
+  It keeps its number, title, votes and mark. Naming the painter that it has prints the same line,
+  and changes nothing. Otherwise it's refused if the student has another entered with its title, and
+  the message gives that number.
+- `reassign` is also refused while the student has a recorded choice on a ballot with that painting,
+  for it or against it, even if the ballot's other painting is withdrawn.
+- The new painter's blank ballots on a reassigned painting are void for as long as it's theirs. They
+  keep their numbers, aren't printed again, and are refused by `record`. The former painter may now
+  be asked about it.
 - A student who leaves keeps their paintings, their place and their votes. They get ballots only if
   they're named.
 - `away` and `back` take numbers or `--all`. Both, or neither, is a wrong command line. One unknown
@@ -58,7 +73,7 @@ None.
   joined, and then by number, and includes painters who are absent or have left.
 - Printing ballots again, with nothing changed in between, gives the same slips.
 - A ballot may come back in any week, and be recorded or erased while its paintings are away. One
-  that hasn't come back may be printed again under the same number.
+  that hasn't come back, and isn't void, may be printed again under the same number.
 - Recording the same choice again is skipped. One wrong choice refuses the whole `record` command.
 - A painting without votes is rated as average. An exact tie goes to the one that was entered first.
 - If more than twenty students enter, the twenty whose best paintings did best get one place each.
