@@ -24,9 +24,11 @@ pub data Painting {
 pub data Question { low: PaintingNumber, high: PaintingNumber, judge: StudentId }
   where 1 <= low < high
 
-// `choice` is none until the ballot comes back.
-pub data Ballot { question: Question, choice: PaintingNumber? = none }
-  where choice is none or choice == question.low or choice == question.high
+pub data Ballot {
+  question: Question,
+  choice: PaintingNumber? = none,  // It's none until the ballot comes back.
+  is_void: Bool = false,  // Since it was printed, one of its paintings has become its judge's.
+} where choice is none or choice == question.low or choice == question.high
 
 pub data Vote { winner: PaintingNumber, loser: PaintingNumber }
 
@@ -43,11 +45,14 @@ pub type Class {
   // One name is one student. The other rules know a student only by their position.
   claim @students.all_distinct(student => names.key(student.name))
 
-  // Nobody judges their own painting.
+  // Nobody judges their own painting. A ballot that asks them to is void, and stays blank.
   claim every ballot in @ballots {
-    @paintings[ballot.question.low - 1].painter != ballot.question.judge
-      and @paintings[ballot.question.high - 1].painter != ballot.question.judge
+    ballot.is_void
+      == (@paintings[ballot.question.low - 1].painter == ballot.question.judge
+        or @paintings[ballot.question.high - 1].painter == ballot.question.judge)
   }
+
+  claim every ballot in @ballots { not ballot.is_void or ballot.choice is none }
 
   // Nobody has two ballots on one pair, and a ballot holds one choice, so nobody is counted twice.
   claim every later in 0..@ballots.size {
@@ -78,8 +83,9 @@ pub type Class {
 pub proof fn judging_is_fair_by_name(class: Class) {
   claim every ballot in class.ballots {
     every number in [ballot.question.low, ballot.question.high] {
-      names.key(class.students[ballot.question.judge].name)
-        != names.key(class.students[class.paintings[number - 1].painter].name)
+      (ballot.is_void and ballot.choice is none)
+        or names.key(class.students[ballot.question.judge].name)
+          != names.key(class.students[class.paintings[number - 1].painter].name)
     }
   }
 
@@ -150,15 +156,20 @@ pub Class is StandIn {
       and are_distinct(ballots.map(ballot => ballot.question))
       and paintings.all(painting => 0 <= painting.painter < students.size)
       and ballots.all(ballot => {
-        Question { low, high, judge } = ballot.question
+        Question { high, judge, .. } = ballot.question
         0 <= judge < students.size
           and high <= paintings.size
-          and paintings[low - 1].painter != judge
-          and paintings[high - 1].painter != judge
+          and ballot.is_void == is_on_own_painting(paintings, ballot.question)
+          and (not ballot.is_void or ballot.choice is none)
       })
 
     if is_valid { Class { students, paintings, ballots } } else { none }
   }
+}
+
+fn is_on_own_painting(paintings: [Painting], question: Question) -> Bool {
+  paintings[question.low - 1].painter == question.judge
+    or paintings[question.high - 1].painter == question.judge
 }
 
 fn are_distinct<T: Key + Copy>(items: [T]) -> Bool {
@@ -176,6 +187,7 @@ pub type Refusal =
   | withdrawn_painting(PaintingNumber)
   | title_taken(PaintingNumber)
   | unknown_ballot(BallotNumber)
+  | void_ballot(BallotNumber)
   | not_on_ballot(ballot: BallotNumber, painting: PaintingNumber)
   | answered_otherwise(BallotNumber)
   | nothing_to_ask
@@ -190,6 +202,8 @@ pub Refusal is Shown {
       :title_taken(painting) =>
         "No. {painting} is entered with the same painter and title, so withdraw that first"
       :unknown_ballot(ballot) => "there's no ballot {ballot}"
+      :void_ballot(ballot) =>
+        "ballot {ballot} has a painting that's now its judge's, so leave it out"
       :not_on_ballot(ballot, painting) => "No. {painting} isn't on ballot {ballot}"
       :answered_otherwise(ballot) =>
         "ballot {ballot} has another choice already, so erase that first"
@@ -394,6 +408,7 @@ pub fn Class.record(edit self, number: BallotNumber, choice: PaintingNumber) -> 
 
   if not (1 <= number <= @ballots.size) { fail Refusal.unknown_ballot(number) }
   ballot = @ballots[number - 1]
+  if ballot.is_void { fail Refusal.void_ballot(number) }
   if choice != ballot.question.low and choice != ballot.question.high {
     fail Refusal.not_on_ballot(number, choice)
   }
@@ -415,7 +430,8 @@ pub fn Class.erase(edit self, number: BallotNumber) {
 }
 
 spec fn accepts(ballot: Ballot, choice: PaintingNumber) -> Bool {
-  (choice == ballot.question.low or choice == ballot.question.high)
+  not ballot.is_void
+    and (choice == ballot.question.low or choice == ballot.question.high)
     and (ballot.choice is none or ballot.choice == choice)
 }
 

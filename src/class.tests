@@ -65,7 +65,7 @@ test "a mistyped choice is refused" {
   expect class.erase(each(0, 2)) fails :unknown_ballot(_)
 }
 
-test "a file from the first release is read, and is written back with every painting here" {
+test "a file from the first release is written back with nothing away or void" {
   var class = small_class()
   _ = class.record(class.issue(Question.of(bea, 1, 2)), 2)
   _ = class.issue(Question.of(cy, 1, 3))
@@ -84,6 +84,8 @@ test "a file from the first release is read, and is written back with every pain
     == saved
       .replace(`"is_withdrawn":false`, `"is_withdrawn":false,"is_away":false`)
       .replace(`"is_withdrawn":true`, `"is_withdrawn":true,"is_away":false`)
+      .replace(`"choice":2`, `"choice":2,"is_void":false`)
+      .replace(`"judge":2}`, `"judge":2},"is_void":false`)
 }
 
 test "a file that was edited to break a rule isn't read" {
@@ -103,4 +105,25 @@ test "a file that was edited to break a rule isn't read" {
   )
 
   expect json.try_decode<Class>(saved.replace(before, after)) is none
+}
+
+// Ballot 1 asks Bea about No. 2, which is hers.
+const with_void_ballot = `{"students":[{"name":"Ann"},{"name":"Bea"}],`
+  + `"paintings":[{"painter":0,"title":"Heron"},{"painter":1,"title":"Fog"}],`
+  + `"ballots":[{"question":{"low":1,"high":2,"judge":1},"is_void":true}]}`
+
+test "a void ballot takes no choice, even after it's erased" {
+  var class = json.decode_saved<Class>(with_void_ballot)
+  if each(false, true) { class.erase(1) }
+  expect class.record(1, each(1, 2)) fails :void_ballot(1)
+}
+
+test "in a file, just the ballots on their judges' own paintings are void, and they're blank" {
+  (before, after) = each(
+    (`,"is_void":true`, ""),
+    (`"is_void":true`, `"is_void":true,"choice":1`),
+    (`"painter":1`, `"painter":0`),
+  )
+
+  expect json.try_decode<Class>(with_void_ballot.replace(before, after)) is none
 }

@@ -144,6 +144,14 @@ pub fn ballots(edit class: Class, named: [Name], absent: [Name], per_judge: Int)
     }
   }
 
+  // No slip asks anyone about their own painting.
+  claim if succeeds {
+    last slips.sheet(_, _, numbers) returned _ and every number in numbers {
+      Question { low, high, judge } = class.ballots[number - 1].question
+      class.paintings[low - 1].painter != judge and class.paintings[high - 1].painter != judge
+    }
+  }
+
   // It says that the judges have run out of pairs only when they have.
   claim if fails :nothing_to_ask and per_judge >= 1 {
     every question: Question {
