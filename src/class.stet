@@ -63,9 +63,11 @@ pub type Class {
   claim every method { keeps_questions(old @ballots, @ballots) }
   claim every method except [erase] { keeps_choices(old @ballots, @ballots) }
 
-  // A position always means the same student, and a number the same painting by the same painter.
+  // A position always means the same student, and a number the same painting. Only `reassign`
+  // changes its painter.
   claim every method { keeps_names(old @students, @students) }
-  claim every method { keeps_paintings(old @paintings, @paintings) }
+  claim every method { keeps_titles(old @paintings, @paintings) }
+  claim every method except [reassign] { keeps_painters(old @paintings, @paintings) }
 
   // Only `withdraw` takes a painting out, only `restore` puts it back, and only `enter` adds one.
   claim every method except [withdraw, restore] { keeps_entries(old @paintings, @paintings) }
@@ -108,10 +110,12 @@ pub spec fn keeps_names(was: [Student], now: [Student]) -> Bool {
   was.size <= now.size and every i in 0..was.size { now[i].name == was[i].name }
 }
 
-pub spec fn keeps_paintings(was: [Painting], now: [Painting]) -> Bool {
-  was.size <= now.size and every i in 0..was.size {
-    now[i].painter == was[i].painter and now[i].title == was[i].title
-  }
+pub spec fn keeps_titles(was: [Painting], now: [Painting]) -> Bool {
+  was.size <= now.size and every i in 0..was.size { now[i].title == was[i].title }
+}
+
+pub spec fn keeps_painters(was: [Painting], now: [Painting]) -> Bool {
+  was.size <= now.size and every i in 0..was.size { now[i].painter == was[i].painter }
 }
 
 spec fn keeps_entries(was: [Painting], now: [Painting]) -> Bool {
@@ -186,6 +190,7 @@ pub type Refusal =
   | unknown_painting(PaintingNumber)
   | withdrawn_painting(PaintingNumber)
   | title_taken(PaintingNumber)
+  | voted_on(student: Text, painting: PaintingNumber, ballots: List<BallotNumber>)
   | unknown_ballot(BallotNumber)
   | void_ballot(BallotNumber)
   | not_on_ballot(ballot: BallotNumber, painting: PaintingNumber)
@@ -201,6 +206,9 @@ pub Refusal is Shown {
       :withdrawn_painting(painting) => "No. {painting} is withdrawn"
       :title_taken(painting) =>
         "No. {painting} is entered with the same painter and title, so withdraw that first"
+      :voted_on(student, painting, ballots) =>
+        "{student} has voted on No. {painting}, and nobody may judge their own painting, so first "
+          + "erase {ballots.map(ballot => "ballot {ballot}").join(" and ")}"
       :unknown_ballot(ballot) => "there's no ballot {ballot}"
       :void_ballot(ballot) =>
         "ballot {ballot} has a painting that's now its judge's, so leave it out"
@@ -319,6 +327,81 @@ pub fn restore_undoes_withdraw(class: Class, number: PaintingNumber) -> Bool {
   changed == class
 }
 
+// Makes this student the painter of an entered painting. A vote of theirs on it could be neither
+// counted nor dropped, so the organizer has to erase that first.
+pub fn Class.reassign(edit self, number: PaintingNumber, student: Str) {
+  claim succeeds == any id, known in @students {
+    names.key(known.name) == names.key(student) and may_become_painter(old self, number, id)
+  }
+
+  claim if succeeds { sets_painter(old self, self, number, student) }
+  claim if fails { identical(self, old self) }
+  claim if @paintings == old @paintings { self == old self }
+  claim @ballots.size == old @ballots.size
+    and every index, ballot in old @ballots { @ballots[index].choice == ballot.choice }
+
+  if not (1 <= number <= @paintings.size) { fail Refusal.unknown_painting(number) }
+  painting = @paintings[number - 1]
+  if painting.is_withdrawn { fail Refusal.withdrawn_painting(number) }
+  painter = @student_named(student)
+  if painter == painting.painter { return }
+  if @find_entry(painter, painting.title) is some(other) { fail Refusal.title_taken(other) }
+  answered = @answered_ballots(painter, number)
+  if not answered.is_empty() {
+    fail Refusal.voted_on(@students[painter].name, number, answered)
+  }
+
+  @paintings[number - 1].painter = painter
+  for edit ballot in @ballots {
+    ballot.is_void = is_on_own_painting(@paintings, ballot.question)
+  }
+}
+
+// Returns this judge's ballots on this painting that have a choice, whether or not it counts today.
+fn Class.answered_ballots(self, judge: StudentId, painting: PaintingNumber) -> List<BallotNumber> {
+  claim every number: Int {
+    result.has(number)
+      == (@ballots.get(number - 1) is some(ballot) and is_vote_on(ballot, judge, painting))
+  }
+
+  var numbers = List<BallotNumber>()
+  for index, ballot in @ballots {
+    Ballot { question, choice, .. } = ballot
+    if question.judge == judge and question.is_about(painting) and choice is not none {
+      numbers.push(index + 1)
+    }
+  }
+
+  numbers
+}
+
+spec fn is_vote_on(ballot: Ballot, judge: StudentId, painting: PaintingNumber) -> Bool {
+  ballot.choice is not none
+    and ballot.question.judge == judge
+    and (ballot.question.low == painting or ballot.question.high == painting)
+}
+
+spec fn may_become_painter(class: Class, number: PaintingNumber, student: StudentId) -> Bool {
+  painting = class.paintings.get(number - 1) else return false
+  has_title = any other in class.paintings {
+    holds_title_of(other, Painting { ..painting, painter: student })
+  }
+
+  has_voted = any ballot in class.ballots { is_vote_on(ballot, student, number) }
+  not painting.is_withdrawn and (painting.painter == student or not (has_title or has_voted))
+}
+
+// This painting is by the student with this name, and the others have the painters that they had.
+pub spec fn sets_painter(was: Class, now: Class, number: PaintingNumber, student: Str) -> Bool {
+  was.paintings.size == now.paintings.size and every index, painting in now.paintings {
+    if index + 1 == number {
+      names.key(now.students[painting.painter].name) == names.key(student)
+    } else {
+      painting.painter == was.paintings[index].painter
+    }
+  }
+}
+
 // Marks an entered painting as away, or as here.
 pub fn Class.mark(edit self, number: PaintingNumber, is_away: Bool) {
   claim succeeds == is_in_running(old @paintings, number)
@@ -343,7 +426,8 @@ pub spec fn differ_only_in_marks(a: Class, b: Class) -> Bool {
   a.students == b.students
     and a.ballots == b.ballots
     and a.paintings.size == b.paintings.size
-    and keeps_paintings(a.paintings, b.paintings)
+    and keeps_titles(a.paintings, b.paintings)
+    and keeps_painters(a.paintings, b.paintings)
     and keeps_entries(a.paintings, b.paintings)
 }
 

@@ -81,6 +81,11 @@ pub fn restore(edit class: Class, number: PaintingNumber) -> Text {
   "Restored {caption(class, number)}\n"
 }
 
+pub fn reassign(edit class: Class, number: PaintingNumber, student: Str) -> Text {
+  class.reassign(number, student)
+  "Reassigned {caption(class, number)}\n"
+}
+
 // Marks the paintings that are numbered, or else all that are entered.
 pub fn mark(edit class: Class, numbered: [PaintingNumber], is_away: Bool) -> Text {
   claim succeeds == every number in numbered { (old class).is_entered(number) }

@@ -2,7 +2,10 @@
 import cli
 import io
 import system
-import ./class { Class, Refusal, keeps_marks, keeps_names, keeps_paintings, keeps_questions }
+import ./class {
+  Class, Refusal, keeps_marks, keeps_names, keeps_painters, keeps_questions, keeps_titles,
+  sets_painter,
+}
 import ./commands
 import ./names { Name }
 import ./selection
@@ -24,6 +27,7 @@ type Command =
   | enter(student: Name, titles: Names)  // enter a student's paintings, and number them
   | withdraw(painting: Int)  // take a painting out
   | restore(painting: Int)  // put a withdrawn painting back, with its votes
+  | reassign(painting: Int, student: Name)  // put a painting under its right painter
   | away(paintings: List<Int>, MarkOptions)  // mark paintings that have gone home
   | back(paintings: List<Int>, MarkOptions)  // mark paintings that are in the room again
   | list  // list the paintings
@@ -119,6 +123,8 @@ fn run(folder: Path, command: Command) -> Text {
     :withdraw(number) =>
       storage.change(folder, (edit class) => commands.withdraw(edit class, number))
     :restore(number) => storage.change(folder, (edit class) => commands.restore(edit class, number))
+    :reassign(number, student) =>
+      storage.change(folder, (edit class) => commands.reassign(edit class, number, student))
     :away(numbers, _) =>
       storage.change(folder, (edit class) => commands.mark(edit class, numbers, is_away: true))
     :back(numbers, _) =>
@@ -137,11 +143,12 @@ fn run(folder: Path, command: Command) -> Text {
 
 spec fn may_follow(command: Command, was: Class, now: Class) -> Bool {
   keeps_names(was.students, now.students)
-    and keeps_paintings(was.paintings, now.paintings)
+    and keeps_titles(was.paintings, now.paintings)
     and keeps_questions(was.ballots, now.ballots)
     and (command is :join(_) | :leave(_) or now.students == was.students)
     and enters_as_told(command, was, now)
     and withdraws_as_told(command, was, now)
+    and reassigns_as_told(command, was, now)
     and marks_as_told(command, was, now)
     and records_as_told(command, was, now)
 }
@@ -158,6 +165,11 @@ spec fn withdraws_as_told(command: Command, was: Class, now: Class) -> Bool {
     is_put_back = command is :restore(number) and number == index + 1
     painting.is_withdrawn == (is_taken_out or (was_withdrawn and not is_put_back))
   }
+}
+
+spec fn reassigns_as_told(command: Command, was: Class, now: Class) -> Bool {
+  if command is :reassign(number, student) { return sets_painter(was, now, number, student) }
+  keeps_painters(was.paintings, now.paintings)
 }
 
 spec fn marks_as_told(command: Command, was: Class, now: Class) -> Bool {

@@ -552,6 +552,136 @@ test "bring refuses what ballots would refuse with everything here" with scenari
   })
 }
 
+// No. 2 is away, and was entered as Cy's. Ann chose it over No. 3 on ballot 1.
+fn with_wrong_painter(scene: fn()) {
+  with_tool(() => {
+    write_file(
+      saved_file,
+      `{"students":[{"name":"Ann"},{"name":"Bea"},{"name":"Cy"}],"paintings":[`
+        + `{"painter":0,"title":"Heron"},{"painter":2,"title":"Fog","is_away":true},`
+        + `{"painter":1,"title":"Pears"},{"painter":0,"title":"PEARS"},`
+        + `{"painter":1,"title":"Old Barn","is_withdrawn":true}],`
+        + `"ballots":[{"question":{"low":2,"high":3,"judge":0},"choice":2}]}`,
+    )
+
+    scene()
+  })
+}
+
+test "a reassigned painting keeps its number, title, votes and mark" with scenarios {
+  with_wrong_painter(() => {
+    expect output_of("reassign 2 bea") == "Reassigned No. 2: Fog, by Bea\n"
+    saved = read_file(saved_file)
+    expect output_of("reassign 2 Bea") == "Reassigned No. 2: Fog, by Bea\n"
+    expect read_file(saved_file) == saved
+
+    expect output_of("list")
+      == "No. 1: Heron, by Ann\nNo. 2: Fog, by Bea (away)\n"
+        + "No. 3: Pears, by Bea\nNo. 4: PEARS, by Ann\n"
+    expect output_of("record 1=2") == "Recorded 0 choices, and skipped 1 recorded before.\n"
+    expect output_of("bring Cy --each 6") == "Bea, please bring No. 2: Fog\n"
+    expect output_of("bring Bea --each 6") == "Nothing to bring.\n"
+    expect output_of("enter Bea Fog") == "Fog was already entered as No. 2.\n"
+    expect output_of("enter Cy Fog") == "Fog is No. 6.\n"
+  })
+}
+
+test "reassign refuses a wrong number or name, or a title that the student has" with scenarios {
+  with_wrong_painter(() => {
+    (arguments, message) = each(
+      ("4 Bea", "No. 3 is entered with the same painter and title, so withdraw that first"),
+      ("5 Cy", "No. 5 is withdrawn"),
+      ("5 Bea", "No. 5 is withdrawn"),
+      ("1 Zed", "Zed hasn't joined the class"),
+      ("0 Cy", "there's no painting No. 0"),
+      ("6 Cy", "there's no painting No. 6"),
+      ("-9223372036854775808 Cy", "there's no painting No. -9223372036854775808"),
+    )
+
+    expect_error("reassign {arguments}", 1, "{message}; nothing was changed")
+  })
+}
+
+test "a withdrawn painting's title doesn't stop a reassignment" with scenarios {
+  with_wrong_painter(() => {
+    _ = output_of("withdraw 3")
+    expect output_of("reassign 4 Bea") == "Reassigned No. 4: PEARS, by Bea\n"
+  })
+}
+
+test "naming a painting's own painter works even if the file gives its title to another"
+    with scenarios {
+  with_small_class(() => {
+    _ = output_of("enter Ann Reeds")
+    saved = (read_file(saved_file) else panic("the class was saved")).replace("Reeds", "Heron")
+    write_file(saved_file, saved)
+    number = each(1, 4)
+    expect output_of("reassign {number} Ann") == "Reassigned No. {number}: Heron, by Ann\n"
+    expect read_file(saved_file) == saved
+  })
+}
+
+test "a new painter who has left still gets ballots only if they're named" with scenarios {
+  with_small_class(() => {
+    for command in ["join Dee", "leave Dee"] { _ = output_of(command) }
+    expect output_of("reassign 3 dee") == "Reassigned No. 3: Fog, by Dee\n"
+    expect judges_in(output_of("ballots")) == ["Ann", "Bea", "Cy"]
+    expect judges_in(output_of("ballots Dee")) == ["Dee"]
+  })
+}
+
+test "a first place is owed to a painting's new painter, and not to its former one" with scenarios {
+  with_class(studies_and_late_entry("Ann", []), () => {
+    _ = output_of("reassign 22 Dee")
+    expect output_of("select") == selection_with_late_entry("Dee")
+    _ = output_of("reassign 22 Ann")
+    expect_wait("1 painting needs more votes")
+  })
+}
+
+test "a slip that's out can't become a vote on its judge's own painting" with scenarios {
+  with_ballots(() => {
+    (number, former) = each((1, "Ann"), (3, "Cy"))
+    before = read_file(saved_file)
+    _ = output_of("reassign {number} Bea")
+    expect_error(
+      "record 1=2 2={each(1, 3)}",
+      1,
+      "ballot 2 has a painting that's now its judge's, so leave it out; nothing was changed",
+    )
+
+    // If that name was a mistake too, the ballot is good again once it's put right.
+    _ = output_of("reassign {number} {former}")
+    expect read_file(saved_file) == before
+
+    _ = output_of("reassign {number} Bea")
+    expect not judges_in(output_of("ballots")).has("Bea")
+  })
+}
+
+test "a student gets a painting that they've voted on only once those votes are erased"
+    with scenarios {
+  var class = class_of([3, 0])
+  for (winner, loser) in [(2, 1), (1, 3), (3, 2)] { vote(edit class, winner, loser) }
+
+  // A vote against a withdrawn painting would count again if that were restored.
+  if each(false, true) { class.withdraw(1) }
+  with_class(class, () => {
+    for (ballot, left) in [(1, "ballot 1 and ballot 3"), (3, "ballot 3")] {
+      expect_error(
+        "reassign 2 'student 1'",
+        1,
+        "Student 1 has voted on No. 2, and nobody may judge their own painting, so first erase "
+          + "{left}; nothing was changed",
+      )
+
+      _ = output_of("erase {ballot}")
+    }
+
+    expect output_of("reassign 2 'student 1'") == "Reassigned No. 2: Study 1, by Student 1\n"
+  })
+}
+
 test "a choice is remembered, and counts once" with scenarios {
   with_ballots(() => {
     expect output_of("record 1=2 1=2 3=1") == "Recorded 1 choice, and skipped 2 recorded before.\n"
@@ -656,6 +786,7 @@ table Sample | arguments: Str {
   leave      | "leave Cy"
   withdraw   | "withdraw 3"
   restore    | "restore 4"
+  reassign   | "reassign 3 Bea"
   away       | "away 1 3"
   back       | "back --all"
   ballots    | "ballots"
