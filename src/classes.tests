@@ -6,7 +6,9 @@ pub fn class_of(painting_counts: [Int]) -> Class {
   var class = Class.new()
   for student, count in painting_counts {
     _ = class.join("Student {student}")
-    for study in 0..count { _ = class.enter("Student {student}", "Study {study}") }
+    for _ in 0..count {
+      _ = class.enter("Student {student}", "Study {class.paintings.size}")
+    }
   }
 
   class
@@ -32,6 +34,17 @@ pub fn vote_in_order(edit class: Class, best_first: [PaintingNumber]) {
     for _ in 0..3 { vote(edit class, best_first[i - 1], best_first[i]) }
     vote(edit class, best_first[i], best_first[i - 1])
   }
+}
+
+// Gives a painting to this student, after erasing their choices on it as an organizer would.
+pub fn hand_over(edit class: Class, number: PaintingNumber, student: StudentId) {
+  for index, ballot in copy class.ballots {
+    if ballot.question.judge == student and ballot.question.is_about(number) {
+      class.erase(index + 1)
+    }
+  }
+
+  class.reassign(number, class.students[student].name)
 }
 
 pub fn numbers(first: Int, last: Int) -> List<PaintingNumber> {

@@ -1,6 +1,6 @@
 // Plays on from a selection that waits, with judges who see only what's printed.
 import random
-import ./classes { class_of, numbers, vote_in_order }
+import ./classes { class_of, hand_over, numbers, vote_in_order }
 
 // How a judge chooses. Agreeing leaves paintings unbeaten for longest, and so does spite.
 type Taste = agreed | newest | coin | circle | spiteful
@@ -153,6 +153,13 @@ test "a selection that waits comes, in a class of any shape that brings what it'
   evening.class.withdraw(1 + rng.below(painting_count))
   for late in 0..3 {
     _ = evening.class.enter("Student {rng.below(student_count)}", "Late {late}")
+  }
+
+  evening.finish(limit)
+
+  // New painters change who is owed a place, and who may judge what.
+  for number in rng.sample(evening.class.entered(), 3) {
+    hand_over(edit evening.class, number, rng.below(evening.class.students.size))
   }
 
   evening.finish(limit)

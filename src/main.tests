@@ -809,6 +809,11 @@ test "two commands at once act as if one ran after the other" (first: Sample, se
   with_withdrawal(() => check_concurrent(first.arguments, second.arguments))
 }
 
+test "a vote that comes in as its judge is given the painting is before it, or refused"
+    with scenarios {
+  with_ballots(() => check_concurrent("reassign 3 Bea", "record 2=3"))
+}
+
 test "whatever fails, the class is the old one or the new one" (command: Sample) with scenarios {
   with_withdrawal(() => check_all_or_nothing(command.arguments))
 }

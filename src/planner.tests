@@ -1,4 +1,4 @@
-import ./classes { class_of, numbers, vote, vote_in_order }
+import ./classes { class_of, hand_over, numbers, vote, vote_in_order }
 
 fn everyone(class: Class) -> List<StudentId> { numbers(0, class.students.size - 1) }
 
@@ -8,14 +8,21 @@ fn appearances(questions: [Question], number: PaintingNumber) -> Int {
 
 type PaintingCount = Int where 0 <= it <= 3
 type PerJudge = Int where 1 <= it <= 12
+type Seat = Int where 0 <= it <= 3
 type Reply = low | high | lost
 
 test "each judge gets their share of the pairs that they may still be asked" (
   counts: [PaintingCount; 4],
-  weeks: [(PerJudge, [Reply; 5], u8, [Bool; 12]?); 4],
+  weeks: [(PerJudge, [Reply; 5], u8, [Bool; 12]?, [Seat?; 12]?); 4],
 ) {
   var class = class_of(counts.map(count => Int(count)))
-  for (per_judge, replies, withdrawn, marks) in weeks {
+  for (per_judge, replies, withdrawn, marks, painters) in weeks {
+    for number in class.entered() {
+      if painters is some(seats) and seats[number - 1] is some(seat) {
+        hand_over(edit class, number, seat)
+      }
+    }
+
     for number in class.entered() { class.mark(number, marks is some(away) and away[number - 1]) }
     questions = plan(class, everyone(class), per_judge)
     for judge in everyone(class) {

@@ -13,7 +13,7 @@ class Term:
         self.rng = random.Random(folder)
         self.students = [f"Student {i}" for i in range(student_count)]
         self.painter, self.merit = {}, {}
-        self.questions, self.answered = {}, set()
+        self.questions, self.answered = {}, {}
         self.votes, self.losses = collections.Counter(), collections.Counter()
         self.late = []
         self.away = set()
@@ -32,6 +32,30 @@ class Term:
         for number in re.findall(r"No\. (\d+)", self.run("enter", student, *titles).stdout):
             self.painter[int(number)] = student
             self.merit[int(number)] = self.rng.gauss(0, 1.5)
+
+    def reassign(self, number, student):
+        theirs = [ballot for ballot, (judge, *pair) in sorted(self.questions.items())
+                  if judge == student and number in pair]
+        voted = [ballot for ballot in theirs if self.questions[ballot] in self.answered]
+        if voted:
+            refusal = self.run("reassign", str(number), student, allowed=(1,)).stderr
+            assert re.findall(r"ballot (\d+)", refusal) == list(map(str, voted)), refusal
+        for ballot in voted:
+            self.run("erase", str(ballot))
+            winner, loser = self.answered.pop(self.questions[ballot])
+            self.votes.subtract([winner, loser])
+            self.losses[loser] -= 1
+
+        printed = self.run("reassign", str(number), student).stdout
+        assert printed == f"Reassigned No. {number}: Study {number - 1}, by {student}\n", printed
+        self.painter[number] = student
+        for ballot in theirs:
+            self.run("record", f"{ballot}={number}", allowed=(1,))
+        self.late = [ballot for ballot in self.late if ballot not in theirs]
+
+    def reassign_to_a_judge(self):
+        judge, *pair = self.rng.choice(list(self.questions.values()))
+        self.reassign(self.rng.choice(pair), judge)
 
     def take_home(self, share):
         numbers = self.rng.sample(sorted(self.painter), int(share * len(self.painter)))
@@ -70,8 +94,8 @@ class Term:
         for ballot in returned:
             question = self.questions[ballot]
             if question not in self.answered:
-                self.answered.add(question)
                 loser, winner = sorted(question[1:], key=lambda n: self.rng.gauss(self.merit[n], 1))
+                self.answered[question] = winner, loser
                 self.votes.update([winner, loser])
                 self.losses[loser] += 1
                 choices.append(f"{ballot}={winner}")
@@ -122,6 +146,17 @@ def term_with_paintings_at_home():
     term.finish()
 
 
+def term_with_wrong_names():
+    term = Term("wrong names", 14)
+    for week in range(12):
+        for _ in range(6 if week < 9 else 0):
+            term.enter(term.rng.choice(term.students), 1)
+        term.week(3)
+        for _ in range(3 if week < 9 else 0):
+            term.reassign_to_a_judge()
+    term.finish()
+
+
 def whole_school():
     """Far more than a class: 100 students, 1,000 paintings and about 10,000 ballots."""
     term = Term("school", 100)
@@ -133,6 +168,7 @@ def whole_school():
 
     term.take_home(0.5)
     term.finish()
+    term.reassign_to_a_judge()
     term.week(10)
     term.bring(10)
 
@@ -151,5 +187,6 @@ def unanimous_class():
 
 ordinary_term()
 term_with_paintings_at_home()
+term_with_wrong_names()
 whole_school()
 unanimous_class()
