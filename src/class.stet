@@ -340,6 +340,9 @@ pub fn Class.reassign(edit self, number: PaintingNumber, student: Str) {
   claim @ballots.size == old @ballots.size
     and every index, ballot in old @ballots { @ballots[index].choice == ballot.choice }
 
+  // No painting gains or loses a vote by it.
+  claim @votes() == (old self).votes()
+
   if not (1 <= number <= @paintings.size) { fail Refusal.unknown_painting(number) }
   painting = @paintings[number - 1]
   if painting.is_withdrawn { fail Refusal.withdrawn_painting(number) }

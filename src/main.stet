@@ -88,6 +88,11 @@ fn run(folder: Path, command: Command) -> Text {
   claim if succeeds and command is not (:list | :bring(_, _) | :select) { storage.encode called }
   claim if command is :bring(_, _) { io.update never called }
 
+  // A `reassign` that's refused saves nothing.
+  claim before storage.encode(_) {
+    command is not :reassign(_, _) or last commands.reassign returned _
+  }
+
   // The slips show the class that was saved.
   claim if succeeds and command is :ballots(_, _) {
     last storage.encode(saved) returned _
