@@ -57,8 +57,13 @@ may run out of pairs first, and then a guest has to join. A class of two usually
 | take back a choice that was typed wrongly | `exhibit erase 2` |
 | take a painting out | `exhibit withdraw 3` |
 | put it back, with its number and its votes | `exhibit restore 3` |
+| put a painting under its right painter | `exhibit reassign 2 Bea` |
 | stop someone's ballots until they join again | `exhibit leave Cy` |
 | keep another class or term | `exhibit --folder spring join Ann` |
+
+A reassigned painting keeps its number, its title and its votes, and stays here or away. But nobody
+may judge their own painting. So if the new painter has voted on it, `reassign` refuses, and says
+which ballots to `erase` first. If a ballot of theirs on it is still out, `record` won't take that.
 
 The class is kept in exhibition/class.json, below the folder that you run it in. That file shows how
 everyone voted, so don't hand it around. The exit code is 1 if the request is refused or the
@@ -72,27 +77,31 @@ finish is only tested.
 **Judging**
 - No two students have the same name, in a class that's saved or in a file that's accepted. Which
   spellings count as the same name is only tested.
-- No saved ballot asks anyone about a painting that was entered under their name, and nobody has two
-  ballots on one pair. A file is checked against these rules as it's read, and that check passes
-  every class that keeps them.
+- Nobody has a recorded choice on a painting that's under their name, even after `reassign`, and
+  nobody has two ballots on one pair. A file is checked against these rules as it's read, and that
+  check passes every class that the program can save.
 - The votes match the returned ballots one for one, leaving out those on a withdrawn painting.
 - The slips show the class that was saved. Under a name are only that student's ballots, each with
   its own number and its two paintings. The lines above them list just those paintings, once each.
-- Every printed ballot is blank, and is about two entered paintings that aren't away. Each judge who
-  is there and has a pair left among those gets at least one.
+- Every printed ballot is blank, and is about two entered paintings that aren't away, and aren't its
+  judge's. Each judge who is there and has a pair left among those gets at least one.
 - `ballots` suggests a guest only when the judges have no pair left, even with everything here. It
   says to run `bring` only when they have some, and each needs a painting that's away.
 - `bring` lists just the away paintings on the ballots that would be planned with everything here,
   by painter and then by number, and prints nothing else about them. It saves nothing.
 
 **Changes**
-- No command alters a student's name, a painting's painter or title, or a ballot's judge or pair.
+- No command alters a student's name, a painting's title, or a ballot's judge or pair.
 - Only `join` and `leave` change who is in the class. What they change is only tested.
 - Only `enter` adds a painting. It enters each title that it's given, under the student that it's
   given, and nothing else. Only `withdraw` takes one out, and only `restore` puts one back. Each
   acts on just the one that it's given.
 - Only `away` and `back` change whether a painting is away, and a new one is here. They mark just
   the paintings that they're given, or every entered one. If a number isn't entered, they refuse.
+- Only `reassign` changes a painting's painter. It puts just the painting that it's given under the
+  student that it's given, and changes no vote. If it's refused, it changes nothing.
+- `reassign` refuses just an unknown or withdrawn number, a name that hasn't joined, or a new
+  painter who has another entered with that title or has a recorded choice on the painting.
 - `restore` refuses only an unknown number, or a withdrawn painting whose painter has another
   entered with its title.
 - If each student's entered paintings have different titles, every command keeps them so, and
@@ -138,9 +147,9 @@ finish is only tested.
 - That a selection which waits comes, if the class brings what it's asked to, the slips are returned
   and a guest joins when pairs run out or there are just two students. It's tried on classes of 1 to
   26 students and 21 to 34 paintings, however they're shared out, with five kinds of judge, and with
-  none, some or all of the paintings going home each week. In six evenly shared classes with nothing
-  away, it comes within four rounds of the fewest that could give every painting four votes, and
-  within two if the judges often disagree.
+  none, some or all of the paintings going home each week, and again after some are reassigned. In
+  six evenly shared classes with nothing away, it comes within four rounds of the fewest that could
+  give every painting four votes, and within two if the judges often disagree.
 - That `ballots` and `bring` refuse named judges together with `--absent`, and that `away` and
   `back` take either numbers or `--all`.
 - The other commands' messages, including the numbers that `enter` prints, and all error messages.
