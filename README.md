@@ -71,12 +71,14 @@ selection has to wait, 2 for a wrong command line or trouble with the file, and 
 lost.
 
 ## What's proved
-Each proof is about the calls that finish. That the estimate and the search for a painting's betters
-finish is only tested.
+The proofs start from the class that a command has read, and end with the one that it hands over to
+be saved. These parts of the rules below are only tested:
+- Reading the command line, and getting the class to and from the disk.
+- Which spellings count as the same name or title.
+- That a command finishes, and that it accepts a good request, unless a rule says when it refuses.
 
 **Judging**
-- No two students have the same name, in a class that's saved or in a file that's accepted. Which
-  spellings count as the same name is only tested.
+- No two students have the same name, in a class that's saved or in a file that's accepted.
 - Nobody has a recorded choice on a painting that's under their name, even after `reassign`, and
   nobody has two ballots on one pair. A file is checked against these rules as it's read, and that
   check passes every class that the program can save.
@@ -84,7 +86,8 @@ finish is only tested.
 - The slips show the class that was saved. Under a name are only that student's ballots, each with
   its own number and its two paintings. The lines above them list just those paintings, once each.
 - Every printed ballot is blank, and is about two entered paintings that aren't away, and aren't its
-  judge's. Each judge who is there and has a pair left among those gets at least one.
+  judge's. When slips are printed, each judge who is there and has such a pair left gets at least
+  one ballot.
 - `ballots` suggests a guest only when the judges have no pair left, even with everything here. It
   says to run `bring` only when they have some, and each needs a painting that's away.
 - `bring` lists just the away paintings on the ballots that would be planned with everything here,
@@ -100,38 +103,39 @@ finish is only tested.
   the paintings that they're given, or every entered one. If a number isn't entered, they refuse.
 - Only `reassign` changes a painting's painter. It puts just the painting that it's given under the
   student that it's given, and changes no vote. If it's refused, it changes nothing.
-- `reassign` refuses just an unknown or withdrawn number, a name that hasn't joined, or a new
-  painter who has another entered with that title or has a recorded choice on the painting.
+- `reassign` refuses in just these cases: the number is unknown or withdrawn, the name hasn't
+  joined, or the new painter has voted on the painting or has another entered with its title.
 - `restore` refuses only an unknown number, or a withdrawn painting whose painter has another
   entered with its title.
 - If each student's entered paintings have different titles, every command keeps them so, and
   withdrawing an entered painting and at once restoring it leaves the class as it was.
 - A choice comes only from `record`, which keeps every one that it's given or else saves nothing. It
   goes only by `erase` of that ballot.
-- These compare the class that a command reads with the one that it hands over to be saved. Reading
-  the command line, and getting the class to and from the disk, are only tested.
 
 **The selection**
 - It has twenty different entered paintings, or all of them if there are fewer.
 - If anyone has two places, everyone who has a painting entered has one.
-- Every painting that's left out has had at least four votes, lost at least one, and been found to
-  be crowded out by its betters. Those are exactly the paintings that have beaten it, directly or
-  through others.
-- If none of its betters is by its own painter, a painting is crowded out just when twenty students
-  have one among them. Otherwise it's crowded out just when its betters, apart from one for each of
-  their painters, would fill the places that are left once every entrant has one. A student whose
-  paintings are all withdrawn isn't an entrant. That these counts match the way that places are
-  given out is only tested.
+- Every painting that's left out has had at least four votes, has lost at least one, and is crowded
+  out by its betters. Its betters are the paintings that have beaten it, directly or through others.
+  They can include paintings that it has beaten. So where judges disagree, one loss may be enough to
+  crowd a painting out, and then only the estimate decides whether it hangs.
+- A painting is crowded out in just two cases. That they match the way that places are given out is
+  only tested.
+  - None of its betters is by its own painter, and they're by twenty or more students.
+  - One of its betters is by its own painter, and no spare place is left for it. The spare places
+    are those left once each student with a painting entered has one. A student's first painting
+    among its betters takes that student's own place, and each of the others takes a spare one.
 - Every painting that hangs has had at least four votes, unless twenty or fewer are entered, or it's
   its painter's only entry and twenty or fewer students have one. Any that hangs on fewer votes
   would hang however the paintings were rated.
 - The selection waits for nothing else. The count in its message, and when that says to run `bring`,
   are only tested.
 - Which paintings are away makes no difference to which ones hang, or to whether it waits.
-- While it waits, a round asks about a painting that it's waiting for, or one that lacks four votes,
-  unless the judges who are there have run out of pairs on one that it's waiting for. That's if
-  nothing is away, or if all that changed since `bring` is that its paintings came back, and the
-  judges and `--each` are the same. That the selection comes, and how soon, is only tested.
+- While it waits and nothing is away, each round of ballots asks about a painting that it's waiting
+  for, or one that lacks four votes. The exception is when the judges who are there have used up
+  their pairs on one that it's waiting for. That the selection comes, and how soon, is only tested.
+- That rule holds with paintings away too, if those on `bring`'s list came back, nothing else
+  changed, and `ballots` is given the same judges and `--each`.
 - `select` prints a heading, and then each painting's number, title and painter in the order of the
   numbers. So it shows no rank.
 
