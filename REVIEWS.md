@@ -45,3 +45,54 @@
 5. **A curly apostrophe makes a second student.** `join "O'Brien" "O’Brien"` adds two. Enter
    paintings under the first, and the second gets a slip that asks about them. NOTES.md doesn't
    count these as one name, but a list that's pasted from a word processor would have the curly one.
+
+## 2027-01-08, second review, at 744a441
+**One bug found,** and four more behaviors for the owner to decide.
+
+### The bug: with an even `--each`, a late painting is nearly always printed second
+- **Input.** Join A to N, and have each in turn enter three paintings. Play eight rounds of
+  `ballots --each 4`. Record the lower number on each ballot, but the higher where the ballot's own
+  number is a multiple of 5. Then run `enter A Late`, and `ballots --each 4`.
+- **The right answer.** No. 43 comes first on about half of its ballots, as it does with `--each 3`
+  (7 of 13). SPEC.md and README.md don't give the order within a line. But src/slips.stet says that
+  "people lean toward the first of two, so the older painting isn't always put there", and no owner
+  would want the number of ballots on a slip to count against newcomers.
+- **What it did.** No. 43 is second on all 13 of its ballots: 453, 457 and so on to 501. In 100
+  simulated terms for each setting, a late painting was second on 89% of its first round's ballots
+  with `--each 2`, and on over 99% with 4 or 6. With 3 or 5 it was half. The skew is smaller if the
+  judges all agree.
+- **The harm** depends on how much real judges lean. Suppose they give an even match to the first
+  painting 60 times in 100. Then a late painting that just deserved a place hung in 39% of 500 terms
+  with `--each 4`, against 65% with `--each 3`. With no lean it was 65% and 66%. Nothing warns of it.
+
+### What else was tried, on the built program
+- `select` against a separate Bradley-Terry fit, on 150 played terms and on 400 classes built for
+  exact ties, with circles, mirrored halves and groups that barely met. Every list matched.
+- Classes that four earlier versions saved in mid-term, with slips still out. All kept their votes.
+  One with the same name twice is refused, as NOTES.md says.
+- 300 runs of `record` that were sent a signal at a random moment, a save that hit a limit on file
+  size, closed output, an empty class.json and dangling links. No choice was lost or half saved.
+- A `--folder` that others can read (`join` warns), and names and titles that look like commands,
+  options or the program's own output.
+- Terms in which half the class never returns a slip, or slips come back a week late. All ended.
+- Size, with judges who all agree: 40 weeks of 30 students and 120 paintings take under a second a
+  command. With all 114,000 ballots of 25 students and 100 paintings, `select` takes 17 s.
+
+### For the owner to decide, worst first
+1. **A misspelled name can't be corrected, and the way around it counts someone twice.** `select`
+   prints the name as it joined. In README.md's example, let Ann join as "Anne", and `record 1=3`.
+   Then `join Ann`, reassign Nos. 1 and 2 to her, and `leave Anne`. `ballots Ann` asks her about
+   Nos. 3 and 4 again, and `record 8=3` is accepted. When this was done halfway through twelve weeks,
+   she was asked a pair twice in 94 of 100 terms. A misspelled title can be corrected only by
+   entering the painting afresh, without its votes. Should there be a way to rename?
+2. **Slips that are printed one judge at a time nearly all ask the same pairs.** With 14 students
+   and 42 new paintings, run `ballots NAME` for each as they arrive, and record at the evening's end.
+   The slips cover 8 paintings, where one `ballots` covers all 42, and 12 judges get the same pair.
+   Done every week, the selection took 10 rounds and not 3. Should README.md warn of this?
+3. **A student who drops out and takes two paintings home stops the selection for good.** Let one
+   leave after the first round, with both marked away. In all 30 such terms, `select` still said to
+   run another round 20 rounds later. That's as the tickets ask, and `bring` did list the two. But
+   only `withdraw` ends the wait if they never come, and no message or line of README.md says so.
+4. **`record` gives advice that can't work if one line has two choices for a ballot.** In README.md's
+   example, with ballot 3 blank, `record 3=1 3=4` is rightly refused. But it says "ballot 3 has
+   another choice already, so erase that first", and after `erase 3` it says the same.
