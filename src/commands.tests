@@ -1,6 +1,7 @@
 // Plays on from a selection that waits, with judges who see only what's printed.
 import random
 import ./classes { class_of, hand_over, numbers, vote_in_order }
+import ./sheets { lines_on }
 
 // How a judge chooses. Agreeing leaves paintings unbeaten for longest, and so does spite.
 type Taste = agreed | newest | coin | circle | spiteful
@@ -47,18 +48,11 @@ fn Evening.bring_back(edit self) -> List<PaintingNumber> {
 
 // Prints the slips, checks each line against the saved ballot, and records what's circled.
 fn Evening.round(edit self) {
-  var judge = ""
-  for line in ballots(edit @class, [], [], @per_judge).lines() {
-    if line.strip_prefix("For ") is some(rest) { judge = rest.cut(':').0 }
-    ["Ballot", label, "No.", first, "or", "No.", second] = line.words().list() else continue
-    [number, left, right] = [label.trim_suffix(":"), first, second].filter_map(
-      word => word.to_int()
-    ) else panic("a line has three numbers")
-
-    question = @class.ballots[number - 1].question
-    expect @class.students[question.judge].name == judge
-    expect (question.low, question.high) == (min(left, right), max(left, right))
-    choice = Choice { ballot: number, painting: @choose(left, right) }
+  for line in lines_on(ballots(edit @class, [], [], @per_judge)) {
+    question = @class.ballots[line.ballot - 1].question
+    expect @class.students[question.judge].name == line.judge
+    expect (question.low, question.high) == (line.low(), line.high())
+    choice = Choice { ballot: line.ballot, painting: @choose(line.left, line.right) }
     expect record(edit @class, [choice]) == "Recorded 1 choice.\n"
   }
 }
