@@ -27,6 +27,7 @@
 16. Only `away` and `back` change whether a painting is away. A new one is here.
 17. Only `reassign` changes a painting's painter, and only for the painting that it's given.
 18. A `reassign` that's refused changes nothing.
+19. A painting's age doesn't decide which side of a ballot it's printed on.
 
 ## Other rules that a user would notice
 - Names that have the same words are one student, whatever their case, extra spaces, way of typing
@@ -65,6 +66,9 @@
   nothing.
 - Each judge gets `--each` ballots, or all the pairs that they have left among the paintings that
   are here. The cutoff that they aim at is the whole class's, away paintings included.
+- A ballot begins with the painting that's further behind in first places, on all earlier ballots,
+  whether or not they came back. Where the two are level, the older and the newer take turns. So a
+  ballot that's printed again has the same sides, unless an earlier version first printed it.
 - Above the slips, "Set out:" lists their paintings once each, in number order and ten to a line.
 - If the judges' only pairs left need a painting that's away, `ballots` refuses, and says to run
   `exhibit bring`.

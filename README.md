@@ -21,8 +21,8 @@ The sheet begins with the paintings to set out, as in `Set out: 1, 2, 3, 4`. A s
     For Bea: which should hang? Circle one on each line.
 
       Ballot 2:      No. 4    or   No. 2
-      Ballot 3:      No. 1    or   No. 4
-      Ballot 4:      No. 2    or   No. 1
+      Ballot 3:      No. 4    or   No. 1
+      Ballot 4:      No. 1    or   No. 2
 
 Type in what comes back as BALLOT=PAINTING, and at term's end ask for the list:
 
@@ -146,6 +146,8 @@ be saved. These parts of the rules below are only tested:
   random pairs do. The result is still an estimate, and close calls can go either way.
 - That judges who all agree get just the selection that they would if they'd compared every pair,
   even with late entries and lost slips.
+- That a painting is printed first on about half of its ballots, whatever its age and `--each` are,
+  and however many judge.
 - That each judge gets as many ballots as `--each` says, or all their pairs that are here.
 - That once the paintings on `bring`'s list are back, the slips are those for everything here.
 - That a selection which waits comes, if the class brings what it's asked to, the slips are returned
