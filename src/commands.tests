@@ -1,7 +1,7 @@
 // Plays on from a selection that waits, with judges who see only what's printed.
 import random
 import ./classes { class_of, hand_over, numbers, vote_in_order }
-import ./sheets { lines_on }
+import ./sheets { Line, lines_on }
 
 // How a judge chooses. Agreeing leaves paintings unbeaten for longest, and so does spite.
 type Taste = agreed | newest | coin | circle | spiteful
@@ -242,4 +242,33 @@ test "two students need a guest, since neither may compare their own with the ot
   _ = evening.class.join("Guest")
   evening.per_judge = 3
   evening.finish(6)
+}
+
+// Prints a slip for each student in turn, as they arrive, and records nothing.
+fn slips_one_at_a_time(edit class: Class, per_judge: Int) -> List<Line> {
+  var lines = List<Line>()
+  for student in copy class.students {
+    lines.extend(lines_on(ballots(edit class, [student.name], [], per_judge)))
+  }
+
+  lines
+}
+
+fn paintings_shown(lines: [Line]) -> Int {
+  Set.of(lines.map(line => line.left) + lines.map(line => line.right)).size
+}
+
+test "slips that are printed one at a time cover the class's paintings" {
+  var class = class_of(List.filled(14, 3))
+  expect paintings_shown(slips_one_at_a_time(edit class, 3)) >= 36
+}
+
+test "slips that are printed one at a time bring the selection within eight rounds" {
+  var class = class_of(List.filled(14, 3))
+  for _ in 0..8 {
+    for line in slips_one_at_a_time(edit class, 3) { _ = class.record(line.ballot, line.low()) }
+    if selection.select(class) succeeds { return }
+  }
+
+  expect selection.select(class) succeeds
 }
