@@ -37,8 +37,8 @@ fn Evening.take_home(edit self) {
 }
 
 // Brings back what `bring` asks for, and returns those numbers in the order of its list.
-fn Evening.bring_back(edit self) -> List<PaintingNumber> {
-  asked = bring(@class, [], [], @per_judge)
+fn Evening.bring_back(edit self, named: [Name] = []) -> List<PaintingNumber> {
+  asked = bring(@class, named, [], @per_judge)
     .lines()
     .filter_map(line => { (try line.cut_text("No. ").1).cut(':').0.to_int() })
 
@@ -48,7 +48,7 @@ fn Evening.bring_back(edit self) -> List<PaintingNumber> {
 
 // Prints the slips, checks each line against the saved ballot, and records what's circled.
 fn Evening.round(edit self) {
-  for line in lines_on(ballots(edit @class, [], [], @per_judge)) {
+  for line in @one_sheet() {
     question = @class.ballots[line.ballot - 1].question
     expect @class.students[question.judge].name == line.judge
     expect (question.low, question.high) == (line.low(), line.high())
@@ -267,8 +267,147 @@ test "slips that are printed one at a time bring the selection within eight roun
   var class = class_of(List.filled(14, 3))
   for _ in 0..8 {
     for line in slips_one_at_a_time(edit class, 3) { _ = class.record(line.ballot, line.low()) }
-    if selection.select(class) succeeds { return }
+    if selection.select(class) succeeds { break }
   }
 
   expect selection.select(class) succeeds
+}
+
+type JudgeCount = Int where 8 <= it <= 20
+type GroupSize = Int where 1 <= it <= 3
+type FewBallots = Int where 2 <= it <= 4
+
+// The students arrive in any order, and get their slips a few at a time.
+fn Evening.slips_on_arrival(edit self, group_size: GroupSize) -> List<Line> {
+  var arrivals = @class.students.map(student => student.name), lines = List<Line>()
+  @rng.shuffle(edit arrivals)
+  for group in arrivals.chunks(group_size) {
+    lines.extend(lines_on(ballots(edit @class, group, [], @per_judge)))
+  }
+
+  lines
+}
+
+fn Evening.one_sheet(edit self) -> List<Line> { lines_on(ballots(edit @class, [], [], @per_judge)) }
+
+// Counts the rounds until there's a selection, given the lines that come back in each.
+fn Evening.rounds_needed(edit self, limit: Int, returned: fn(edit Evening) -> List<Line>) -> Int {
+  var rounds = 0
+  while (select(@class) catch _ { "" }).is_empty() {
+    expect rounds < limit
+    for line in returned(edit self) {
+      _ = @class.record(line.ballot, @choose(line.left, line.right))
+    }
+
+    rounds += 1
+  }
+
+  rounds
+}
+
+test "slips that are printed as people arrive do about as well as one sheet" (
+  student_count: JudgeCount,
+  group_size: GroupSize,
+  per_judge: FewBallots,
+  taste: Taste,
+  seed: Int,
+) {
+  set_time_limit(120s)
+  class = class_of(List.filled(student_count, 40 / student_count))
+  var together = Evening { class, taste, per_judge, rng: random.new(seed) }, apart = copy together
+  expect 7 * paintings_shown(apart.slips_on_arrival(group_size))
+    >= 6 * paintings_shown(together.one_sheet())
+
+  // Nothing comes back from that first evening.
+  usual = together.rounds_needed(40, (edit evening) => evening.one_sheet())
+  _ = apart.rounds_needed(usual + 4, (edit evening) => evening.slips_on_arrival(group_size))
+}
+
+test "ballots that never come back don't keep the selection from coming" (
+  student_count: JudgeCount,
+  group_size: GroupSize,
+  unused_each: PerJudge,
+  taste: Taste,
+  seed: Int,
+) {
+  set_time_limit(120s)
+  class = class_of(List.filled(student_count, 30 / student_count + 1))
+  var together = Evening { class, taste, per_judge: 3, rng: random.new(seed) }
+
+  // A whole sheet is thrown away, and after that just four students return their slips.
+  _ = ballots(edit together.class, [], [], unused_each)
+  faithful = together.rng.sample(class.students.map(student => Text(student.name)), 4)
+  var apart = copy together
+  usual = together.rounds_needed(60, (edit evening) => {
+    evening.one_sheet().filter(line => faithful.has(line.judge))
+  })
+
+  _ = apart.rounds_needed(2 * usual, (edit evening) => {
+    evening.slips_on_arrival(group_size).filter(line => faithful.has(line.judge))
+  })
+}
+
+test "a named judge's slip is the one that bring meant, and is the same if it's printed again" (
+  counts: [FewPaintings; 10],
+  share_taken_home: Percent,
+  taste: Taste,
+  per_judge: FewBallots,
+  seed: Int,
+) {
+  set_time_limit(120s)
+  class = class_of(counts.map(count => Int(count)))
+  var evening = Evening { class, taste, per_judge, rng: random.new(seed), share_taken_home }
+  for _ in 0..20 {
+    named = evening.rng.sample(class.students.map(student => student.name), 1)
+    evening.take_home()
+    var full_room = evening.class.with_everything_here()
+    sheet = ballots(edit full_room, named, [], per_judge)
+    needed = class.entered().filter(number => {
+      evening.class.is_away(number) and lines_on(sheet).any(line => line.is_about(number))
+    })
+
+    expect evening.bring_back(named).sorted() == needed
+    for _ in 0..2 {
+      expect ballots(edit evening.class, named, [], per_judge) == sheet
+    }
+
+    for line in lines_on(sheet) {
+      if evening.rng.chance(0.3) {
+        _ = evening.class.record(line.ballot, evening.choose(line.left, line.right))
+      }
+    }
+  }
+}
+
+fn pairs_asked(class: Class, named: [Name], absent: [Name]) -> List<(Text, Int, Int)> {
+  var printed = copy class
+  lines_on(ballots(edit printed, named, absent, 3))
+    .map(line => (line.judge, line.low(), line.high()))
+}
+
+test "unless judges are named, the ballots that are out make no difference" (
+  counts: [FewPaintings; 10],
+  seed: Int,
+) {
+  class = class_of(counts.map(count => Int(count)))
+  var evening = Evening { class, taste: :coin, per_judge: 3, rng: random.new(seed) }
+  evening.round()
+  before = copy evening.class
+  _ = evening.slips_on_arrival(1)
+  absent = evening.rng.sample(class.students.map(student => student.name), each(0, 3))
+  expect pairs_asked(evening.class, [], absent) == pairs_asked(before, [], absent)
+}
+
+test "a slip doesn't allow for a ballot that's void, or has a withdrawn painting" {
+  var unasked = class_of([4, 0, 0]), asked = copy unasked
+  for other in [2, 3] { _ = asked.issue(Question.of(1, 1, other)) }
+  if each(false, true) {
+    asked.withdraw(1)
+    unasked.withdraw(1)
+  } else {
+    hand_over(edit asked, 1, 1)
+    hand_over(edit unasked, 1, 1)
+  }
+
+  expect pairs_asked(asked, ["Student 2"], []) == pairs_asked(unasked, ["Student 2"], [])
 }
