@@ -28,6 +28,7 @@
 17. Only `reassign` changes a painting's painter, and only for the painting that it's given.
 18. A `reassign` that's refused changes nothing.
 19. A painting's age doesn't decide which side of a ballot it's printed on.
+20. Ballots that never come back don't keep the selection from coming.
 
 ## Other rules that a user would notice
 - Names that have the same words are one student, whatever their case, extra spaces, way of typing
@@ -75,7 +76,13 @@
 - `bring` lists the away paintings on the slips that `ballots` would print if everything were here,
   and refuses when that would. It saves nothing. It goes by painter, in the order that they first
   joined, and then by number, and includes painters who are absent or have left.
-- Printing ballots again, with nothing changed in between, gives the same slips.
+- Slips for named judges, and `bring` for them, steer away from the blank ballots of everyone else,
+  however old, unless they're void or have a withdrawn painting. Without names, no blank ballot
+  affects which pairs are asked.
+- A blank ballot is never a vote. So a painting that needs votes is asked about on every slip that's
+  printed by name, as far as there's room, until they're recorded. Several may have one pair.
+- Printing ballots again, with nothing changed in between, gives the same slips. For a named judge,
+  new ballots for someone else are a change.
 - A ballot may come back in any week, and be recorded or erased while its paintings are away. One
   that hasn't come back, and isn't void, may be printed again under the same number.
 - Recording the same choice again is skipped. One wrong choice refuses the whole `record` command.

@@ -29,6 +29,10 @@ Type in what comes back as BALLOT=PAINTING, and at term's end ask for the list:
     exhibit record 2=4 3=1 4=2
     exhibit select
 
+You can also print each slip as its judge arrives, with `exhibit ballots Ann` and so on. Each one
+allows for the ballots that other judges still have out, so you needn't record until the evening's
+end.
+
 Slips ask only about the paintings that are in the room, so mark those that go home. They keep their
 votes and can still hang, and `select` waits for them as for any other.
 
@@ -38,7 +42,8 @@ votes and can still hang, and `select` waits for them as for any other.
 
 Run `bring` after recording the evening's choices, with the judges and options that you expect to
 give `ballots`. If its paintings come and nothing else changes, the slips are the ones that you'd
-get with everything here.
+get with everything here. Printing one judge's slip is a change for the next, so if you print them
+one at a time, run `bring` without names. The slips then choose among the paintings that came.
 
 `select` won't leave a painting out until it has had four votes, and the paintings that have beaten
 it, directly or through others, would leave it no place. Nor will it hang one on fewer than four
@@ -132,10 +137,11 @@ be saved. These parts of the rules below are only tested:
   are only tested.
 - Which paintings are away makes no difference to which ones hang, or to whether it waits.
 - While it waits and nothing is away, each round of ballots asks about a painting that it's waiting
-  for, or one that lacks four votes. The exception is when the judges who are there have used up
-  their pairs on one that it's waiting for. That the selection comes, and how soon, is only tested.
+  for, or one that lacks four votes, whatever ballots are still out. The exception is when the
+  judges who are there have used up their pairs on one that it's waiting for. That the selection
+  comes, and how soon, is only tested.
 - That rule holds with paintings away too, if those on `bring`'s list came back, nothing else
-  changed, and `ballots` is given the same judges and `--each`.
+  changed, and `ballots` is given the same names and options as `bring` was.
 - `select` prints a heading, and then each painting's number, title and painter in the order of the
   numbers. So it shows no rank.
 
@@ -149,6 +155,12 @@ be saved. These parts of the rules below are only tested:
 - That a painting is printed first on about half of its ballots, whatever its age and `--each` are,
   and however many judge.
 - That each judge gets as many ballots as `--each` says, or all their pairs that are here.
+- That slips printed as people arrive show at least six sevenths as many paintings in the first week
+  as one sheet does, and bring the selection within four rounds of it. If most ballots never come
+  back, it takes at most twice as many rounds as with one sheet. This is tried on classes of 8 to 20
+  students, with about 40 paintings.
+- That ballots which are out make no difference to the pairs unless judges are named, and that
+  repeating a command at once gives the same slips.
 - That once the paintings on `bring`'s list are back, the slips are those for everything here.
 - That a selection which waits comes, if the class brings what it's asked to, the slips are returned
   and a guest joins when pairs run out or there are just two students. It's tried on classes of 1 to

@@ -138,7 +138,11 @@ pub fn ballots(edit class: Class, named: [Name], absent: [Name], per_judge: Int)
   claim if succeeds {
     last slips.sheet(_, judges, numbers) returned _
       and judges == present(old class, named, absent)
-      and are_ballots_for(class, numbers, planner.plan(old class, judges, per_judge))
+      and are_ballots_for(
+        class,
+        numbers,
+        planner.plan(old class, judges, per_judge, named.size > 0),
+      )
   }
 
   // No slip asks about a painting that's away.
@@ -174,7 +178,7 @@ pub fn ballots(edit class: Class, named: [Name], absent: [Name], per_judge: Int)
   }
 
   judges = present(class, named, absent)
-  questions = planner.plan(class, judges, per_judge)
+  questions = planner.plan(class, judges, per_judge, are_named: named.size > 0)
   if questions.is_empty() {
     would_bringing_help = class.away_count() > 0
       and not planner.plan(class.with_everything_here(), judges, 1).is_empty()
@@ -199,13 +203,17 @@ fn issue_all(edit class: Class, questions: [Question]) -> List<BallotNumber> {
 pub fn bring(class: Class, named: [Name], absent: [Name], per_judge: Int) -> Text {
   claim succeeds
     == (present(class, named, absent) returns judges
-      and not planner.plan(class.with_everything_here(), judges, per_judge).is_empty())
+      and not planner.plan(class.with_everything_here(), judges, per_judge, named.size > 0)
+        .is_empty())
   claim if succeeds {
-    planned = planner.plan(class.with_everything_here(), present(class, named, absent), per_judge)
+    invited = present(class, named, absent)
+    planned = planner.plan(class.with_everything_here(), invited, per_judge, named.size > 0)
     result == requests_for(class, to_bring(class, planned))
   }
 
-  questions = planner.plan(class.with_everything_here(), present(class, named, absent), per_judge)
+  full_room = class.with_everything_here()
+  questions =
+    planner.plan(full_room, present(class, named, absent), per_judge, are_named: named.size > 0)
   if questions.is_empty() { fail Refusal.nothing_to_ask }
   requests(class, to_bring(class, questions))
 }
@@ -234,26 +242,32 @@ fn to_bring(class: Class, questions: [Question]) -> List<PaintingNumber> {
 
 // If the class brings what it's asked to, and takes nothing else home, then the next round works on
 // a selection that waits.
-pub proof fn bringing_is_enough(was: Class, now: Class, judges: [StudentId], per_judge: Int) {
+pub proof fn bringing_is_enough(
+  was: Class,
+  now: Class,
+  judges: [StudentId],
+  per_judge: Int,
+  are_named: Bool,
+) {
   require per_judge >= 1, differ_only_in_marks(was, now)
 
   spec hanging = selection.leaders(now, ratings.estimate(now.paintings.size, now.votes()))
   claim if was.with_everything_here() returns full_room
-      and planner.plan(full_room, judges, per_judge) returns wished
+      and planner.plan(full_room, judges, per_judge, are_named) returns wished
       and to_bring(was, wished) returns asked
       and (every index, painting in now.paintings {
         not painting.is_away or (was.paintings[index].is_away and not asked.has(index + 1))
       })
-      and planner.plan(now, judges, per_judge) returns questions
+      and planner.plan(now, judges, per_judge, are_named) returns questions
       and selection.select(now) fails _
       and selection.awaited(now, hanging) returns awaited
       and selection.awaited(full_room, hanging) returns _ {
     planner.works_on(now, awaited, judges, questions)
   } by {
     spec full_room = was.with_everything_here()
-    spec wished = planner.plan(full_room, judges, per_judge)
+    spec wished = planner.plan(full_room, judges, per_judge, are_named)
     prove every question in wished { is_askable(now, question) }
-    planner.waiting_is_worked_on(now, full_room, judges, per_judge)
+    planner.waiting_is_worked_on(now, full_room, judges, per_judge, are_named)
   }
 }
 

@@ -1,6 +1,6 @@
 // Chooses the next questions. Each is about the painting that most needs a vote, and pairs it with
-// the one that will tell us most. The plan depends only on the votes so far and on what's away, so
-// until those change, planning again gives the same questions.
+// the one that will tell us most. The plan doesn't depend on its own judges' blank ballots, so
+// planning again at once gives the same questions.
 //
 // A painting that's away is rated and shuffled like any other, and is passed over only in
 // `candidates`. So the plan is the one for everything here, if the paintings in that plan are here.
@@ -49,8 +49,14 @@ const greatest_doubt = 0.5
 const extra_votes = 2
 
 // Returns `per_judge` questions for each judge, or as many as they have left among the paintings
-// that are here.
-pub fn plan(class: Class, judges: [StudentId], per_judge: Int) -> List<Question> {
+// that are here. Judges who are named may be only part of the evening's round, so their questions
+// allow for the ballots that the others have out.
+pub fn plan(
+  class: Class,
+  judges: [StudentId],
+  per_judge: Int,
+  are_named: Bool = false,
+) -> List<Question> {
   claim every question in result { judges.has(question.judge) and is_askable(class, question) }
   claim result.all_distinct(question => question)
 
@@ -87,6 +93,8 @@ pub fn plan(class: Class, judges: [StudentId], per_judge: Int) -> List<Question>
 
     if ballot.choice is not none { round.note(ballot.question) }
   }
+
+  if are_named { round.allow_for_others(class.ballots, judges) }
 
   // Ties are broken in a different order each week, so that no number or judge always goes first.
   var rng = random.new(round.asked.size), waiting = copy judges
@@ -257,11 +265,9 @@ fn Round.ask(edit self, judge: StudentId) -> Question? {
   question = Question.of(judge, @prospects[subject].number, @prospects[partner].number)
   @note(question)
 
-  // Count on the answer, so that the round's other questions go elsewhere.
-  learned = ratings.information(@prospects[subject].rating, @prospects[partner].rating)
+  @count_on_answer(subject, partner)
   for index in [subject, partner] {
     edit prospect = @prospects[index]
-    prospect.rating.variance = 1.0 / (1.0 / prospect.rating.variance + learned)
     prospect.votes_wanted = max(prospect.votes_wanted - 1, 0)
     @shown.add((judge, prospect.number))
   }
@@ -272,6 +278,35 @@ fn Round.ask(edit self, judge: StudentId) -> Question? {
 fn Round.note(edit self, question: Question) {
   @asked.add(question)
   @meetings.increment((question.low, question.high))
+}
+
+// Steers the round away from what other judges have been asked. Those ballots may be lost, so a
+// painting wants as many votes as it would without them.
+fn Round.allow_for_others(edit self, ballots: [Ballot], judges: [StudentId]) {
+  claim identical(@asked, old @asked) and differ_only_in_ratings(old @prospects, @prospects)
+
+  positions = Map.of_pairs(List.filled_by(@prospects.size, at => (@prospects[at].number, at)))
+  for ballot in ballots {
+    Ballot { question, choice, is_void } = ballot
+    if choice is not none or is_void or judges.has(question.judge) { continue }
+
+    // A withdrawn painting has no position, and a vote on it wouldn't count.
+    low = positions.get(question.low) else continue
+    high = positions.get(question.high) else continue
+    @meetings.increment((question.low, question.high))
+    @count_on_answer(low, high)
+  }
+}
+
+// Makes these two prospects surer, as an answer would, so that other questions go elsewhere.
+fn Round.count_on_answer(edit self, a: Int, b: Int) {
+  claim differ_only_in_ratings(old @prospects, @prospects)
+
+  learned = ratings.information(@prospects[a].rating, @prospects[b].rating)
+  for index in [a, b] {
+    edit rating = @prospects[index].rating
+    rating.variance = 1.0 / (1.0 / rating.variance + learned)
+  }
 }
 
 // Returns two positions in `prospects`. Where there's a choice, a judge sees a painting only once
@@ -397,15 +432,16 @@ pub proof fn waiting_is_worked_on(
   full_room: Class,
   judges: [StudentId],
   per_judge: Int,
+  are_named: Bool,
 ) {
   require per_judge >= 1, differ_only_in_marks(class, full_room)
   require every painting in full_room.paintings { not painting.is_away }
 
   spec votes = class.votes()
   spec hanging = selection.leaders(class, ratings.estimate(class.paintings.size, votes))
-  claim if plan(full_room, judges, per_judge) returns wished
+  claim if plan(full_room, judges, per_judge, are_named) returns wished
       and (every question in wished { is_askable(class, question) })
-      and plan(class, judges, per_judge) returns questions
+      and plan(class, judges, per_judge, are_named) returns questions
       and selection.select(class) fails _
       and selection.awaited(class, hanging) returns awaited
       and selection.awaited(full_room, hanging) returns _ {
@@ -416,8 +452,12 @@ pub proof fn waiting_is_worked_on(
     spec waiting_there = selection.awaited(full_room, hanging)
     prove waiting.size > 0 and waiting.has(waiting[0])
     prove every left: Question { is_open(class, left) == is_askable(full_room, left) }
-    prove if asks_about_unheard(votes, waiting_there, plan(full_room, judges, per_judge)) {
-      asks_about_unheard(votes, waiting, plan(class, judges, per_judge))
+    prove if asks_about_unheard(
+      votes,
+      waiting_there,
+      plan(full_room, judges, per_judge, are_named),
+    ) {
+      asks_about_unheard(votes, waiting, plan(class, judges, per_judge, are_named))
     }
   }
 }

@@ -19,6 +19,16 @@ spec fn are_entries(class: Class, prospects: [Prospect]) -> Bool {
     }
 }
 
+// Whether these are the same paintings, with the same painters, marks and wants.
+spec fn differ_only_in_ratings(was: [Prospect], now: [Prospect]) -> Bool {
+  was.size == now.size and every i, prospect in was {
+    now[i].number == prospect.number
+      and now[i].painter == prospect.painter
+      and now[i].is_away == prospect.is_away
+      and now[i].votes_wanted == prospect.votes_wanted
+  }
+}
+
 // What holds between one question and the next.
 spec fn is_sound(class: Class, judges: [StudentId], round: Round, planned: [Question]) -> Bool {
   are_entries(class, round.prospects)
