@@ -9,6 +9,9 @@ import ./classes { class_of, numbers, vote }
 
 const saved_file = "exhibition/class.json"
 
+const broken_rule = "class.json is damaged, and was left as it is: has the same name twice, or a "
+  + "painting or a ballot that the rules don't allow"
+
 fn with_tool(scene: fn()) { scenarios.run(main, autostart: false, scene) }
 
 // Runs a command that has to succeed, and returns what it printed.
@@ -66,6 +69,41 @@ test "a character that can't be seen doesn't make a second student" with scenari
   with_small_class(() => {
     name = each("\u{feff}Ann", "Ann\u{200b}", "A\u{ad}nn")
     expect output_of("join {name}") == "{name} is in the class already.\n"
+  })
+}
+
+test "a curly apostrophe or quote doesn't make a second student or painting" with scenarios {
+  with_tool(() => {
+    expect output_of(`join "O'Brien" O’Brien o‘brien OʼBrien OBrien`)
+      == "O'Brien joined.\nO’Brien is in the class already.\no‘brien is in the class already.\n"
+        + "OʼBrien is in the class already.\nOBrien joined.\n"
+    expect output_of(`enter O’Brien 'Mother’s Garden' "Mother's Garden" 'The "Swan"' 'The “Swan”'`)
+      == "Mother’s Garden is No. 1.\nMother's Garden was already entered as No. 1.\n"
+        + "The \"Swan\" is No. 2.\nThe “Swan” was already entered as No. 2.\n"
+    expect output_of("list")
+      == "No. 1: Mother’s Garden, by O'Brien\nNo. 2: The \"Swan\", by O'Brien\n"
+    expect judges_in(output_of("ballots")) == ["OBrien"]
+  })
+}
+
+test "a file may have both apostrophes in a student's titles, but not in two students' names"
+    with scenarios {
+  with_tool(() => {
+    write_file(
+      saved_file,
+      `{"students":[{"name":"Ann"}],"paintings":[{"painter":0,"title":"Mother's Garden"},`
+        + `{"painter":0,"title":"Mother’s Garden"}],"ballots":[]}`,
+    )
+
+    expect output_of("list") == "No. 1: Mother's Garden, by Ann\nNo. 2: Mother’s Garden, by Ann\n"
+
+    write_file(
+      saved_file,
+      `{"students":[{"name":"O'Brien"},{"name":"O’Brien"}],`
+        + `"paintings":[{"painter":0,"title":"Heron"}],"ballots":[]}`,
+    )
+
+    expect_error("list", 2, broken_rule)
   })
 }
 
@@ -759,12 +797,7 @@ test "a file that has one student twice is refused, or she'd judge her own paint
     for command in ["join Ann Bea Cy", "enter Ann a b", "enter Bea c"] { _ = output_of(command) }
     saved = read_file(saved_file) else panic("the class was saved")
     write_file(saved_file, saved.replace("Cy", each("Ann", "ann", " Ann ", "Ann\u{200b}")))
-    expect_error(
-      each("ballots", "select"),
-      2,
-      "class.json is damaged, and was left as it is: has the same name twice, or a painting or a "
-        + "ballot that the rules don't allow",
-    )
+    expect_error(each("ballots", "select"), 2, broken_rule)
 
     write_file(saved_file, saved.replace("Cy", "Ann B."))
     expect judges_in(output_of("ballots")) == ["Bea", "Ann B."]
