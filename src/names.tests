@@ -1,11 +1,13 @@
 import random
 
-// Each letter in the ways that it can be typed.
+// Each letter or mark in the ways that it can be typed.
 const letters: List<List<Text>> = [
   ["a", "A"],
   ["e", "E"],
   ["\u{eb}", "\u{cb}", "e\u{308}", "E\u{308}"],
   ["1"],
+  ["'", "\u{2018}", "\u{2019}", "\u{2bc}"],
+  ["\"", "\u{201c}", "\u{201d}"],
 ]
 
 const gaps: List<Text> = [" ", "  ", "\u{a0}", "\u{3000}", " \u{200b} "]
