@@ -14,7 +14,7 @@
 5. Twenty paintings hang, or all of them if there are fewer.
 6. Nobody's rank is published.
 7. A choice that has been recorded is never lost or changed, unless the organizer erases it.
-8. One name is one student.
+8. One name is one student, however its apostrophe was typed.
 9. A painting keeps its number and title, and stays entered until it's withdrawn.
 10. A slip shows the saved ballots of the student who is named on it.
 11. If the class brings what `bring` asks for before each round of ballots, a selection that waits
@@ -35,6 +35,8 @@
   an accent or characters that can't be seen. Titles are compared in the same way. "Paul A" and
   "Paula" are two students, and so are "Mary Ann" and "MaryAnn". Two students with one name need an
   initial.
+- In names and titles, ' ‘ ’ and ʼ (U+02BC) are one character, and so are " “ and ”. The spelling
+  that was first given is the one that's kept. "OBrien" isn't "O'Brien".
 - A class.json that breaks rule 1, 2 or 8 is refused by every command, until it's mended by hand.
   The message doesn't say which entry is at fault. A ballot on its judge's own painting has to be
   blank and marked as void, and no other may have that mark.

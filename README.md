@@ -75,6 +75,19 @@ everyone voted, so don't hand it around. The exit code is 1 if the request is re
 selection has to wait, 2 for a wrong command line or trouble with the file, and 3 if output was
 lost.
 
+### If class.json has the same name twice
+O'Brien and O’Brien are one name, however the apostrophe is typed. An earlier version let both join,
+and every command refuses such a class until it's mended. Keep a copy of class.json, and open it in
+a text editor.
+1. Under `"students"`, change one of the two names, say to `Spare`. Don't remove or move its entry,
+   since paintings and ballots refer to students by position. If the two are different people, give
+   one an initial instead, and you're done.
+2. Spare's votes may be on their own paintings, or on pairs that they've had twice. So find Spare's
+   position, counting from 0, and in each ballot with that `"judge"`, change any `"choice"` to
+   `null`. Throw away Spare's slips that are still out.
+3. Run `exhibit reassign NUMBER "O'Brien"` for each painting that `exhibit list` gives to Spare, or
+   `withdraw` it if it was entered under both names. Then run `exhibit leave Spare`.
+
 ## What's proved
 The proofs start from the class that a command has read, and end with the one that it hands over to
 be saved. These parts of the rules below are only tested:

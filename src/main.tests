@@ -107,6 +107,32 @@ test "a file may have both apostrophes in a student's titles, but not in two stu
   })
 }
 
+test "a class that has one student under both apostrophes is mended as README.md says"
+    with scenarios {
+  // Under her second spelling, she entered No. 3 and voted on No. 1. Under her first, on No. 3.
+  saved = `{"students":[{"name":"O'Brien"},{"name":"Bea"},{"name":"O’Brien"}],"paintings":[`
+    + `{"painter":0,"title":"Heron"},{"painter":1,"title":"Pears"},{"painter":2,"title":"Fog"}],`
+    + `"ballots":[{"question":{"low":1,"high":2,"judge":2},"choice":1},`
+    + `{"question":{"low":2,"high":3,"judge":0},"choice":3},`
+    + `{"question":{"low":1,"high":3,"judge":1},"choice":3}]}`
+
+  with_tool(() => {
+    write_file(
+      saved_file,
+      saved
+        .replace("O’Brien", "Spare")
+        .replace(`"judge":2},"choice":1`, `"judge":2},"choice":null`),
+    )
+
+    expect run_command("reassign 3 O’Brien").stderr.contains("first erase ballot 2;")
+    for command in ["erase 2", "reassign 3 O’Brien", "leave Spare"] { _ = output_of(command) }
+    expect output_of("list")
+      == "No. 1: Heron, by O'Brien\nNo. 2: Pears, by Bea\nNo. 3: Fog, by O'Brien\n"
+    mended = json.decode_saved<Class>(read_file(saved_file) else panic("the class was saved"))
+    expect mended.ballots.map(ballot => ballot.choice) == [none, none, 3]
+  })
+}
+
 test "a name with an initial isn't taken for a longer name" with scenarios {
   with_tool(() => {
     expect output_of("join 'Paul A' Paula") == "Paul A joined.\nPaula joined.\n"
