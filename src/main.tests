@@ -207,6 +207,9 @@ fn with_class(class: Class, scene: fn()) {
   })
 }
 
+const advice_on_away = "; run `exhibit bring` to see what's needed from home, and "
+  + "`exhibit withdraw` any painting that will never come back"
+
 fn expect_wait(shortage: Str, ending: Str = "") {
   expect_error(
     "select",
@@ -224,7 +227,7 @@ test "a painting that's handed in last takes no place until it has had four vote
   )
 }
 
-test "a selection that waits says to run bring just when an entered painting is away"
+test "a selection that waits says to bring or withdraw just when an entered painting is away"
     with scenarios {
   var class = studies_and_late_entry("Ann", [])
   _ = class.enter("Ann", "Gone")
@@ -233,11 +236,15 @@ test "a selection that waits says to run bring just when an entered painting is 
   with_class(class, () => {
     expect_wait("1 painting needs more votes")
     _ = output_of("away {each(1, 22)}")
-    expect_wait(
-      "1 painting needs more votes",
-      "; run `exhibit bring` to see what's needed from home",
-    )
+    expect_wait("1 painting needs more votes", advice_on_away)
   })
+}
+
+test "a selection that waits names no painting to withdraw, even if just one is away"
+    with scenarios {
+  var class = class_of([7, 7, 7])
+  class.mark(3, is_away: true)
+  with_class(class, () => expect_wait("21 paintings need more votes", advice_on_away))
 }
 
 test "an away painting keeps its votes and its place" with scenarios {
