@@ -159,6 +159,40 @@ test "a selection that waits comes, in a class of any shape that brings what it'
   evening.finish(limit)
 }
 
+// What `select` says to do, or none if it lists the paintings.
+fn advice(class: Class) -> Text? {
+  _ = select(class) catch shortage { return "{shortage}" }
+  none
+}
+
+test "an organizer who does what select says gets a selection, though some paintings never return" (
+  student_count: JudgeCount,
+  gone_count: FewPaintings,
+  weeks_before: FewPaintings,
+  taste: Taste,
+  seed: Int,
+) {
+  set_time_limit(120s)
+  class = class_of(List.filled(student_count, 40 / student_count))
+  var evening = Evening { class, taste, per_judge: 3, rng: random.new(seed) }
+  for _ in 1..weeks_before { evening.round() }
+  gone = evening.rng.sample(class.entered(), gone_count)
+  _ = mark(edit evening.class, gone, is_away: true)
+
+  var rounds = 0
+  while advice(evening.class) is some(message) {
+    expect rounds < 20
+    if message.contains("`exhibit withdraw` any painting that will never come back") {
+      for number in gone { _ = withdraw(edit evening.class, number) }
+    }
+
+    if message.contains("run another round") { evening.round() }
+    rounds += 1
+  }
+
+  expect select(evening.class) succeeds
+}
+
 test "bring asks for what a full room's slips need from home, and then those are the slips" (
   counts: [FewPaintings; 12],
   share_taken_home: Percent,
