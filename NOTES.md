@@ -96,7 +96,8 @@
   makes the selection wait. Its place doesn't go to the next painting.
 - One judge may give a painting all four of its votes.
 - When the selection has to wait, it says how many paintings need votes, but not which, nor whether
-  they would hang. If any entered painting is away, it also says to run `exhibit bring`.
+  they would hang. If any entered painting is away, it also says to run `exhibit bring`, and to
+  `exhibit withdraw` any painting that will never come back.
 - A selection can't be forced, however long it waits. `select` doesn't know who will come, so it
   always says to add a guest if there are fewer than three judges. With more, only `ballots`
   suggests one, once every pair is used up.

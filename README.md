@@ -34,7 +34,9 @@ allows for the ballots that other judges still have out, so you needn't record u
 end.
 
 Slips ask only about the paintings that are in the room, so mark those that go home. They keep their
-votes and can still hang, and `select` waits for them as for any other.
+votes and can still hang, and `select` waits for them as for any other. So if a painting will never
+come back, `exhibit withdraw` it, or the wait may never end. `select` reminds you of this while
+anything is away, but doesn't say which paintings it's waiting for.
 
     exhibit away 2 4                         # or --all
     exhibit bring                            # pin this up: who should bring what next week
@@ -146,8 +148,8 @@ be saved. These parts of the rules below are only tested:
 - Every painting that hangs has had at least four votes, unless twenty or fewer are entered, or it's
   its painter's only entry and twenty or fewer students have one. Any that hangs on fewer votes
   would hang however the paintings were rated.
-- The selection waits for nothing else. The count in its message, and when that says to run `bring`,
-  are only tested.
+- The selection waits for nothing else. The count in its message, and when that says to `bring` or
+  `withdraw`, are only tested.
 - Which paintings are away makes no difference to which ones hang, or to whether it waits.
 - While it waits and nothing is away, each round of ballots asks about a painting that it's waiting
   for, or one that lacks four votes, whatever ballots are still out. The exception is when the
@@ -181,6 +183,7 @@ be saved. These parts of the rules below are only tested:
   none, some or all of the paintings going home each week, and again after some are reassigned. In
   six evenly shared classes with nothing away, it comes within four rounds of the fewest that could
   give every painting four votes, and within two if the judges often disagree.
+- That withdrawing the paintings that never come back lets the selection come.
 - That `ballots` and `bring` refuse named judges together with `--absent`, and that `away` and
   `back` take either numbers or `--all`.
 - The other commands' messages, including the numbers that `enter` prints, and all error messages.

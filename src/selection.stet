@@ -19,9 +19,11 @@ pub data NeedsVotes {
 // It takes three judges to be sure that someone may judge each pair.
 pub NeedsVotes is Shown {
   fn text(self) -> Text {
+    advice_on_away = "; run `exhibit bring` to see what's needed from home, and "
+      + "`exhibit withdraw` any painting that will never come back"
     "no selection yet: {@painting_count.with_noun("painting needs", "paintings need")} more votes, "
       + "so run another round of ballots, and add a guest if there are fewer than three judges"
-      + if @is_any_away { "; run `exhibit bring` to see what's needed from home" } else { "" }
+      + if @is_any_away { advice_on_away } else { "" }
   }
 }
 
