@@ -782,6 +782,20 @@ test "a choice changes only if it's erased first" with scenarios {
   })
 }
 
+test "both of a ballot's paintings in one command are refused, whatever was recorded"
+    with scenarios {
+  with_ballots(() => {
+    if each(true, false) { _ = output_of("erase 3") }
+    expect_error(
+      "record {each("3=1 3=2", "3=2 3=1", "3=2 1=2 3=2 3=1")}",
+      1,
+      "ballot 3 is given twice, with different choices; nothing was changed",
+    )
+
+    expect_error("record 3=1 3=3", 1, "No. 3 isn't on ballot 3; nothing was changed")
+  })
+}
+
 test "a name or a title is one line, and isn't blank" with scenarios {
   with_small_class(() => {
     expect run_command(each("join", "join ' '", "enter Ann 'a\nb'", "enter Ann")).exit_code == 2
