@@ -356,6 +356,11 @@ pub fn record(edit class: Class, choices: [Choice]) -> Text {
   claim class.students == old class.students and class.paintings == old class.paintings
   claim if succeeds { adds_choices(old class.ballots, class.ballots, choices) }
 
+  // It says to erase a ballot only if that has a saved choice, which this command doesn't give too.
+  claim if fails :answered_otherwise(number) {
+    (old class.ballots)[number - 1].choice is some(saved) and not gives(choices, number, saved)
+  }
+
   var new_count = 0
   for choice in choices {
     if class.record(choice.ballot, choice.painting) { new_count += 1 }
@@ -364,6 +369,10 @@ pub fn record(edit class: Class, choices: [Choice]) -> Text {
   repeats = choices.size - new_count
   note = if repeats > 0 { ", and skipped {repeats} recorded before" } else { "" }
   "Recorded {new_count.with_noun("choice")}{note}.\n"
+}
+
+spec fn gives(choices: [Choice], ballot: BallotNumber, painting: PaintingNumber) -> Bool {
+  any typed in choices { typed.ballot == ballot and typed.painting == painting }
 }
 
 // Each of these choices is on its ballot, and no other choice was added, changed or lost.
