@@ -88,6 +88,8 @@
 - A ballot may come back in any week, and be recorded or erased while its paintings are away. One
   that hasn't come back, and isn't void, may be printed again under the same number.
 - Recording the same choice again is skipped. One wrong choice refuses the whole `record` command.
+- A `record` that has both of a ballot's paintings is refused as given twice, whether or not the
+  ballot has a choice. That's reported before any other mistake in the command.
 - A painting without votes is rated as average. An exact tie goes to the one that was entered first.
 - If more than twenty students enter, the twenty whose best paintings did best get one place each.
   Once every entrant has a place, the votes alone decide the rest.

@@ -131,6 +131,8 @@ be saved. These parts of the rules below are only tested:
   withdrawing an entered painting and at once restoring it leaves the class as it was.
 - A choice comes only from `record`, which keeps every one that it's given or else saves nothing. It
   goes only by `erase` of that ballot.
+- `record` refuses a ballot as given twice just when the command has both of its paintings. It says
+  to erase a ballot only if that has a saved choice, which the command doesn't give as well.
 
 **The selection**
 - It has twenty different entered paintings, or all of them if there are fewer.

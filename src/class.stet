@@ -195,6 +195,7 @@ pub type Refusal =
   | void_ballot(BallotNumber)
   | not_on_ballot(ballot: BallotNumber, painting: PaintingNumber)
   | answered_otherwise(BallotNumber)
+  | given_twice(BallotNumber)
   | nothing_to_ask
   | nothing_here_to_ask
 
@@ -215,6 +216,7 @@ pub Refusal is Shown {
       :not_on_ballot(ballot, painting) => "No. {painting} isn't on ballot {ballot}"
       :answered_otherwise(ballot) =>
         "ballot {ballot} has another choice already, so erase that first"
+      :given_twice(ballot) => "ballot {ballot} is given twice, with different choices"
       :nothing_to_ask =>
         "these judges have no pair left to compare: enter more paintings, or have a guest join"
       :nothing_here_to_ask => "these judges have no pair left among the paintings that are here: "

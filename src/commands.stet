@@ -361,8 +361,20 @@ pub fn record(edit class: Class, choices: [Choice]) -> Text {
     (old class.ballots)[number - 1].choice is some(saved) and not gives(choices, number, saved)
   }
 
+  // It says that a ballot is given twice just when the command has both of its paintings.
+  claim (fails :given_twice(_))
+    == any index, ballot in old class.ballots { gives_both(choices, index + 1, ballot.question) }
+
+  claim if fails :given_twice(number) {
+    gives_both(choices, number, (old class.ballots)[number - 1].question)
+  }
+
+  if find_given_twice(class.ballots, choices) is some(number) { fail Refusal.given_twice(number) }
+
   var new_count = 0
-  for choice in choices {
+  for at, choice in choices {
+    invariant adds_choices(old class.ballots, class.ballots, choices[..at])
+
     if class.record(choice.ballot, choice.painting) { new_count += 1 }
   }
 
@@ -371,8 +383,30 @@ pub fn record(edit class: Class, choices: [Choice]) -> Text {
   "Recorded {new_count.with_noun("choice")}{note}.\n"
 }
 
+// Returns the first ballot that has both of its paintings among these choices.
+fn find_given_twice(saved: [Ballot], choices: [Choice]) -> BallotNumber? {
+  claim if result is some(number) {
+    1 <= number <= saved.size and gives_both(choices, number, saved[number - 1].question)
+  } else {
+    every index, ballot in saved { not gives_both(choices, index + 1, ballot.question) }
+  }
+
+  given = Set.of(choices)
+  for index, ballot in saved {
+    has_low = given.has(Choice { ballot: index + 1, painting: ballot.question.low })
+    has_high = given.has(Choice { ballot: index + 1, painting: ballot.question.high })
+    if has_low and has_high { return index + 1 }
+  }
+
+  none
+}
+
 spec fn gives(choices: [Choice], ballot: BallotNumber, painting: PaintingNumber) -> Bool {
   any typed in choices { typed.ballot == ballot and typed.painting == painting }
+}
+
+spec fn gives_both(choices: [Choice], ballot: BallotNumber, question: Question) -> Bool {
+  gives(choices, ballot, question.low) and gives(choices, ballot, question.high)
 }
 
 // Each of these choices is on its ballot, and no other choice was added, changed or lost.
