@@ -1,10 +1,7 @@
 # Notes
 
 ## Open questions about the spec
-- What should `reassign` do if the new painter has already voted on the painting? The ticket lets
-  it go to anyone, with its votes. But counting that vote breaks rule 1, and dropping it breaks
-  rule 7. For now it's refused, and the message gives the ballots for the organizer to erase. Should
-  `reassign` set those votes aside by itself?
+None.
 
 ## Rules that must always hold
 1. Nobody judges their own painting.
@@ -54,7 +51,8 @@
   and changes nothing. Otherwise it's refused if the student has another entered with its title, and
   the message gives that number.
 - `reassign` is also refused while the student has a recorded choice on a ballot with that painting,
-  for it or against it, even if the ballot's other painting is withdrawn.
+  for it or against it, even if the ballot's other painting is withdrawn. Only the organizer drops
+  a vote.
 - The new painter's blank ballots on a reassigned painting are void for as long as it's theirs. They
   keep their numbers, aren't printed again, and are refused by `record`. The former painter may now
   be asked about it.
