@@ -69,10 +69,10 @@ class Term:
         self.run("back", *numbers)
         self.away -= set(map(int, numbers))
 
-    def week(self, each):
-        """Prints ballots. One in ten is lost, and one in ten comes back a week late."""
-        returned, self.late = self.late, []
-        sheet = self.run("ballots", "--each", str(each)).stdout
+    def print_sheet(self, each, named):
+        """Checks a sheet, and returns the numbers of its ballots."""
+        ballots = []
+        sheet = self.run("ballots", "--each", str(each), *named).stdout
         shown = sorted(set(map(int, re.findall(r"No\. (\d+)", sheet))))
         assert self.away.isdisjoint(shown)
         rows = [", ".join(map(str, shown[at:at + 10])) for at in range(0, len(shown), 10)]
@@ -86,6 +86,14 @@ class Term:
                 assert judge not in (self.painter[a], self.painter[b]), line
                 assert question not in self.answered, line
                 assert self.questions.setdefault(ballot, question) == question, line
+                ballots.append(ballot)
+        return ballots
+
+    def week(self, each, one_at_a_time=False):
+        """Prints ballots. One in ten is lost, and one in ten comes back a week late."""
+        returned, self.late = self.late, []
+        for named in [[student] for student in self.students] if one_at_a_time else [[]]:
+            for ballot in self.print_sheet(each, named):
                 luck = self.rng.random()
                 if luck >= 0.1:
                     (self.late if luck < 0.2 else returned).append(ballot)
@@ -157,6 +165,15 @@ def term_with_wrong_names():
     term.finish()
 
 
+def term_with_slips_on_arrival():
+    term = Term("on arrival", 14)
+    for week in range(12):
+        for _ in range(6 if week < 9 else 0):
+            term.enter(term.rng.choice(term.students), 1)
+        term.week(3, one_at_a_time=True)
+    term.finish()
+
+
 def whole_school():
     """Far more than a class: 100 students, 1,000 paintings and about 10,000 ballots."""
     term = Term("school", 100)
@@ -171,6 +188,7 @@ def whole_school():
     term.reassign_to_a_judge()
     term.week(10)
     term.bring(10)
+    assert len(term.print_sheet(10, term.students[:1])) == 10
 
 
 def unanimous_class():
@@ -188,5 +206,6 @@ def unanimous_class():
 ordinary_term()
 term_with_paintings_at_home()
 term_with_wrong_names()
+term_with_slips_on_arrival()
 whole_school()
 unanimous_class()
