@@ -80,14 +80,6 @@ proof fn same_crowding(a: Class, b: Class, ahead: Set<PaintingNumber>) {
     leaves_no_place(a, ahead, number) == leaves_no_place(b, ahead, number)
   }
 
-  prove every other: Int {
-    a.paintings.get(other - 1)?.painter == b.paintings.get(other - 1)?.painter
-  }
-
-  prove every id: Int {
-    painters_among(a, ahead).has(id) == painters_among(b, ahead).has(id)
-  }
-
   // Each list has the other's painters, so they're the same size.
   pigeonhole(painters_among(a, ahead), id => id, painters_among(b, ahead))
   pigeonhole(painters_among(b, ahead), id => id, painters_among(a, ahead))
