@@ -173,9 +173,9 @@ be saved. These parts of the rules below are only tested:
   and however many judge.
 - That each judge gets as many ballots as `--each` says, or all their pairs that are here.
 - That slips printed as people arrive show at least six sevenths as many paintings in the first week
-  as one sheet does, and bring the selection within four rounds of it. If most ballots never come
-  back, it takes at most twice as many rounds as with one sheet. This is tried on classes of 8 to 20
-  students, with about 40 paintings.
+  as one sheet does, and bring the selection within four rounds of it. If only four students ever
+  return theirs, it takes at most twice as many rounds as with one sheet. This is tried on classes
+  of 8 to 20 students, with 28 to 45 paintings.
 - That ballots which are out make no difference to the pairs unless judges are named, and that
   repeating a command at once gives the same slips.
 - That once the paintings on `bring`'s list are back, the slips are those for everything here.
@@ -185,7 +185,8 @@ be saved. These parts of the rules below are only tested:
   none, some or all of the paintings going home each week, and again after some are reassigned. In
   six evenly shared classes with nothing away, it comes within four rounds of the fewest that could
   give every painting four votes, and within two if the judges often disagree.
-- That withdrawing the paintings that never come back lets the selection come.
+- That withdrawing the paintings that never come back lets the selection come, and that the steps
+  for mending a class with the same name twice work.
 - That `ballots` and `bring` refuse named judges together with `--absent`, and that `away` and
   `back` take either numbers or `--all`.
 - The other commands' messages, including the numbers that `enter` prints, and all error messages.
