@@ -828,6 +828,62 @@ test "each folder has its own class" with scenarios {
   })
 }
 
+// Ann chose No. 2 on ballot 1, and it has gone home since. Ballot 2 is void, as No. 3 is Bea's.
+const void_ballot_file = `{"students":[{"name":"Ann"},{"name":"Bea"},{"name":"Cy"},{"name":"Dee"}],`
+  + `"paintings":[{"painter":0,"title":"Heron"},{"painter":2,"title":"Fog","is_away":true},`
+  + `{"painter":1,"title":"Pears"}],`
+  + `"ballots":[{"question":{"low":2,"high":3,"judge":0},"choice":2},`
+  + `{"question":{"low":1,"high":3,"judge":1},"is_void":true}]}`
+
+test "an erased ballot is printed again, and a void one keeps its number" with scenarios {
+  with_tool(() => {
+    write_file(saved_file, void_ballot_file)
+    expect_error(
+      "reassign 2 Ann",
+      1,
+      "Ann has voted on No. 2, and nobody may judge their own painting, so first erase ballot 1; "
+        + "nothing was changed",
+    )
+
+    expect_error(
+      "record 2=1",
+      1,
+      "ballot 2 has a painting that's now its judge's, so leave it out; nothing was changed",
+    )
+
+    expect output_of("erase 1") == "Ballot 1 is blank.\n"
+    expect_error("away 1 --all", 2, "give either the paintings' numbers or --all (see --help)")
+    expect output_of("back --all") == "Here: 3 paintings. Away: 0 paintings.\n"
+    expect output_of("leave Dee") == "Dee gets no more ballots.\n"
+    expect output_of("ballots --absent Bea") == """
+      Set out: 1, 2, 3
+      - - - - - - - - - - - - - - - - - - - - - - - - - - - - - -
+
+      For Ann: which should hang? Circle one on each line.
+
+        Ballot 1:      No. 2    or   No. 3
+
+      - - - - - - - - - - - - - - - - - - - - - - - - - - - - - -
+
+      For Cy: which should hang? Circle one on each line.
+
+        Ballot 3:      No. 1    or   No. 3
+
+      - - - - - - - - - - - - - - - - - - - - - - - - - - - - - -
+
+      """
+  })
+}
+
+test "a class that was saved in another folder is changed there" with scenarios {
+  with_tool(() => {
+    write_file("spring/class.json", void_ballot_file)
+    expect output_of("--folder spring withdraw 2") == "Withdrew No. 2: Fog, by Cy\n"
+    expect output_of("--folder spring list") == "No. 1: Heron, by Ann\nNo. 3: Pears, by Bea\n"
+    expect read_file(saved_file) is none
+  })
+}
+
 test "a damaged file is reported and kept" with scenarios {
   with_small_class(() => {
     damaged = each("", `{"students":[`, `{"paintings":[{"painter":0,"title":"Fog"}]}`)
