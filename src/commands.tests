@@ -2,6 +2,7 @@
 import random
 import ./classes { class_of, hand_over, numbers, vote_in_order }
 import ./sheets { Line, lines_on }
+import ./simulations { Simulation, play_until_selection }
 
 // How a judge chooses. Agreeing leaves paintings unbeaten for longest, and so does spite.
 type Taste = agreed | newest | coin | circle | spiteful
@@ -12,6 +13,12 @@ type Evening {
   per_judge: Int,
   rng: random.Rng,
   share_taken_home: Percent = 0,  // before each round
+}
+
+Evening is Simulation {
+  fn has_selection(self) -> Bool {
+    not (select(@class) catch _ { "" }).is_empty()
+  }
 }
 
 fn Evening.choose(edit self, left: PaintingNumber, right: PaintingNumber) -> PaintingNumber {
@@ -46,9 +53,9 @@ fn Evening.bring_back(edit self, named: [Name] = []) -> List<PaintingNumber> {
   asked
 }
 
-// Prints the slips, checks each line against the saved ballot, and records what's circled.
-fn Evening.round(edit self) {
-  for line in @one_sheet() {
+// Checks each line against the saved ballot, and records what's circled on it.
+fn Evening.hand_in(edit self, lines: [Line]) {
+  for line in lines {
     question = @class.ballots[line.ballot - 1].question
     expect @class.students[question.judge].name == line.judge
     expect (question.low, question.high) == (line.low(), line.high())
@@ -56,6 +63,8 @@ fn Evening.round(edit self) {
     expect record(edit @class, [choice]) == "Recorded 1 choice.\n"
   }
 }
+
+fn Evening.round(edit self) { @hand_in(@one_sheet()) }
 
 // Whether some painting still lacks votes, and nobody can give it another.
 fn has_run_out_of_pairs(class: Class) -> Bool {
@@ -83,21 +92,18 @@ fn lacks_a_third_judge(class: Class) -> Bool {
 // Runs rounds until there's a selection, and expects that it takes no more than `limit`. A guest
 // joins whenever a vote is needed that the judges can't give.
 fn Evening.finish(edit self, limit: Int) {
-  var rounds = 0
-  while (select(@class) catch _ { "" }).is_empty() {
-    expect rounds < limit
-    if lacks_a_third_judge(@class) or has_run_out_of_pairs(@class) {
-      _ = @class.join("Guest {@class.students.size}")
+  _ = play_until_selection(edit self, limit, (edit evening) => {
+    if lacks_a_third_judge(evening.class) or has_run_out_of_pairs(evening.class) {
+      _ = evening.class.join("Guest {evening.class.students.size}")
     }
 
-    if @share_taken_home > 0 {
-      @take_home()
-      _ = @bring_back()
+    if evening.share_taken_home > 0 {
+      evening.take_home()
+      _ = evening.bring_back()
     }
 
-    @round()
-    rounds += 1
-  }
+    evening.round()
+  })
 }
 
 table Habit  | share_taken_home: Percent {
@@ -179,18 +185,14 @@ test "an organizer who does what select says gets a selection, though some paint
   gone = evening.rng.sample(class.entered(), gone_count)
   _ = mark(edit evening.class, gone, is_away: true)
 
-  var rounds = 0
-  while advice(evening.class) is some(message) {
-    expect rounds < 20
+  _ = play_until_selection(edit evening, 20, (edit playing) => {
+    message = advice(playing.class) else panic("the selection waits")
     if message.contains("`exhibit withdraw` any painting that will never come back") {
-      for number in gone { _ = withdraw(edit evening.class, number) }
+      for number in gone { _ = withdraw(edit playing.class, number) }
     }
 
-    if message.contains("run another round") { evening.round() }
-    rounds += 1
-  }
-
-  expect select(evening.class) succeeds
+    if message.contains("run another round") { playing.round() }
+  })
 }
 
 test "bring asks for what a full room's slips need from home, and then those are the slips" (
@@ -210,10 +212,11 @@ test "bring asks for what a full room's slips need from home, and then those are
     var full_room = copy evening.class
     _ = mark(edit full_room, [], is_away: false)
     sheet = ballots(edit full_room, [], [], per_judge)
+    lines = lines_on(sheet)
     var needed = List<PaintingNumber>()
     for student in 0..counts.size {
       for index, painting in evening.class.paintings {
-        is_on_slip = sheet.contains("No. {index + 1} ") or sheet.contains("No. {index + 1}\n")
+        is_on_slip = lines.any(line => line.is_about(index + 1))
         if painting.painter == student and painting.is_away and is_on_slip {
           needed.push(index + 1)
         }
@@ -278,15 +281,22 @@ test "two students need a guest, since neither may compare their own with the ot
   evening.finish(6)
 }
 
-// Prints a slip for each student in turn, as they arrive, and records nothing.
-fn slips_one_at_a_time(edit class: Class, per_judge: Int) -> List<Line> {
+// Prints these judges' slips a few at a time, and records nothing.
+fn slips_in_turn(
+  edit class: Class,
+  judges: [Name],
+  group_size: GroupSize,
+  per_judge: Int,
+) -> List<Line> {
   var lines = List<Line>()
-  for student in copy class.students {
-    lines.extend(lines_on(ballots(edit class, [student.name], [], per_judge)))
+  for group in judges.chunks(group_size) {
+    lines.extend(lines_on(ballots(edit class, group, [], per_judge)))
   }
 
   lines
 }
+
+fn roll(class: Class) -> List<Name> { class.students.map(student => student.name) }
 
 fn paintings_shown(lines: [Line]) -> Int {
   Set.of(lines.map(line => line.left) + lines.map(line => line.right)).size
@@ -294,17 +304,17 @@ fn paintings_shown(lines: [Line]) -> Int {
 
 test "slips that are printed one at a time cover the class's paintings" {
   var class = class_of(List.filled(14, 3))
-  expect paintings_shown(slips_one_at_a_time(edit class, 3)) >= 36
+  expect paintings_shown(slips_in_turn(edit class, roll(class), 1, 3)) >= 36
 }
 
 test "slips that are printed one at a time bring the selection within eight rounds" {
-  var class = class_of(List.filled(14, 3))
-  for _ in 0..8 {
-    for line in slips_one_at_a_time(edit class, 3) { _ = class.record(line.ballot, line.low()) }
-    if selection.select(class) succeeds { break }
-  }
-
-  expect selection.select(class) succeeds
+  class = class_of(List.filled(14, 3))
+  var evening = Evening { class, taste: :agreed, per_judge: 3, rng: random.new(0) }
+  _ = play_until_selection(edit evening, 8, (edit playing) => {
+    for line in slips_in_turn(edit playing.class, roll(class), 1, playing.per_judge) {
+      _ = playing.class.record(line.ballot, line.low())
+    }
+  })
 }
 
 type JudgeCount = Int where 8 <= it <= 20
@@ -313,31 +323,12 @@ type FewBallots = Int where 2 <= it <= 4
 
 // The students arrive in any order, and get their slips a few at a time.
 fn Evening.slips_on_arrival(edit self, group_size: GroupSize) -> List<Line> {
-  var arrivals = @class.students.map(student => student.name), lines = List<Line>()
+  var arrivals = roll(@class)
   @rng.shuffle(edit arrivals)
-  for group in arrivals.chunks(group_size) {
-    lines.extend(lines_on(ballots(edit @class, group, [], @per_judge)))
-  }
-
-  lines
+  slips_in_turn(edit @class, arrivals, group_size, @per_judge)
 }
 
 fn Evening.one_sheet(edit self) -> List<Line> { lines_on(ballots(edit @class, [], [], @per_judge)) }
-
-// Counts the rounds until there's a selection, given the lines that come back in each.
-fn Evening.rounds_needed(edit self, limit: Int, returned: fn(edit Evening) -> List<Line>) -> Int {
-  var rounds = 0
-  while (select(@class) catch _ { "" }).is_empty() {
-    expect rounds < limit
-    for line in returned(edit self) {
-      _ = @class.record(line.ballot, @choose(line.left, line.right))
-    }
-
-    rounds += 1
-  }
-
-  rounds
-}
 
 test "slips that are printed as people arrive do about as well as one sheet" (
   student_count: JudgeCount,
@@ -353,8 +344,10 @@ test "slips that are printed as people arrive do about as well as one sheet" (
     >= 6 * paintings_shown(together.one_sheet())
 
   // Nothing comes back from that first evening.
-  usual = together.rounds_needed(40, (edit evening) => evening.one_sheet())
-  _ = apart.rounds_needed(usual + 4, (edit evening) => evening.slips_on_arrival(group_size))
+  usual = play_until_selection(edit together, 40, (edit evening) => evening.round())
+  _ = play_until_selection(edit apart, usual + 4, (edit evening) => {
+    evening.hand_in(evening.slips_on_arrival(group_size))
+  })
 }
 
 test "ballots that never come back don't keep the selection from coming" (
@@ -372,12 +365,12 @@ test "ballots that never come back don't keep the selection from coming" (
   _ = ballots(edit together.class, [], [], unused_each)
   faithful = together.rng.sample(class.students.map(student => Text(student.name)), 4)
   var apart = copy together
-  usual = together.rounds_needed(60, (edit evening) => {
-    evening.one_sheet().filter(line => faithful.has(line.judge))
+  usual = play_until_selection(edit together, 60, (edit evening) => {
+    evening.hand_in(evening.one_sheet().filter(line => faithful.has(line.judge)))
   })
 
-  _ = apart.rounds_needed(2 * usual, (edit evening) => {
-    evening.slips_on_arrival(group_size).filter(line => faithful.has(line.judge))
+  _ = play_until_selection(edit apart, 2 * usual, (edit evening) => {
+    evening.hand_in(evening.slips_on_arrival(group_size).filter(line => faithful.has(line.judge)))
   })
 }
 
@@ -392,7 +385,7 @@ test "a named judge's slip is the one that bring meant, and is the same if it's 
   class = class_of(counts.map(count => Int(count)))
   var evening = Evening { class, taste, per_judge, rng: random.new(seed), share_taken_home }
   for _ in 0..20 {
-    named = evening.rng.sample(class.students.map(student => student.name), 1)
+    named = evening.rng.sample(roll(class), 1)
     evening.take_home()
     var full_room = evening.class.with_everything_here()
     sheet = ballots(edit full_room, named, [], per_judge)
@@ -428,7 +421,7 @@ test "unless judges are named, the ballots that are out make no difference" (
   evening.round()
   before = copy evening.class
   _ = evening.slips_on_arrival(1)
-  absent = evening.rng.sample(class.students.map(student => student.name), each(0, 3))
+  absent = evening.rng.sample(roll(class), each(0, 3))
   expect pairs_asked(evening.class, [], absent) == pairs_asked(before, [], absent)
 }
 

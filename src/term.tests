@@ -5,8 +5,15 @@ import ./classes { class_of, numbers }
 import ./planner
 import ./ratings { Rating }
 import ./selection
+import ./simulations { Simulation, play_until_selection }
 
 type Term { class: Class, merits: List<F64> = [], rng: random.Rng }
+
+Term is Simulation {
+  fn has_selection(self) -> Bool {
+    not (selection.select(@class) catch _ { [] }).is_empty()
+  }
+}
 
 fn Term.everyone(self) -> List<StudentId> { numbers(0, @class.students.size - 1) }
 
@@ -97,15 +104,6 @@ fn Term.enter_late(edit self, count: Int) {
   }
 }
 
-fn Term.finish_agreed(edit self, lost_share: F64, limit: Int) {
-  var rounds = 0
-  while (selection.select(@class) catch _ { [] }).is_empty() {
-    expect rounds < limit
-    @agreed_round(lost_share)
-    rounds += 1
-  }
-}
-
 type StudentCount = Int where 6 <= it <= 26
 type OlderCount = Int where 15 <= it <= 60
 type LateCount = Int where 1 <= it <= 8
@@ -126,7 +124,7 @@ test "if the judges agree, the selection is the one that they'd make with every 
   for _ in 0..older_count { term.enter() }
   for _ in 0..weeks { term.agreed_round(lost_share) }
   term.enter_late(late_count)
-  term.finish_agreed(lost_share, limit: 60)
+  _ = play_until_selection(edit term, 60, (edit playing) => playing.agreed_round(lost_share))
   expect selection.select(term.class) == term.deserving()
 }
 
@@ -140,5 +138,5 @@ test "late favorites hold up the selection for only a few rounds" {
   }
 
   term.enter_late(4)
-  term.finish_agreed(0.0, limit: 7)
+  _ = play_until_selection(edit term, 7, (edit playing) => playing.agreed_round(0.0))
 }
