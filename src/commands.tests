@@ -1,8 +1,26 @@
-// Plays on from a selection that waits, with judges who see only what's printed.
+// Plays a class's evenings through the commands, with judges who see only what's printed. The tests
+// ask whether a selection comes, whether `bring` asks for the right paintings, and how slips do
+// when they're printed by name.
 import random
 import ./classes { class_of, hand_over, numbers, vote_in_order }
 import ./sheets { Line, lines_on }
 import ./simulations { Simulation, play_until_selection }
+
+type StudentCount = Int where 1 <= it <= 26
+type JudgeCount = Int where 8 <= it <= 20
+type GroupSize = Int where 1 <= it <= 3
+type PaintingCount = Int where 21 <= it <= 32
+type FewPaintings = Int where 1 <= it <= 4
+type FewWeeks = Int where 1 <= it <= 4
+type PerJudge = Int where 1 <= it <= 8
+type FewBallots = Int where 2 <= it <= 4
+type Percent = Int where 0 <= it <= 100
+
+table Habit  | share_taken_home: Percent {
+  leaves_all | 0
+  takes_some | 25
+  takes_all  | 100
+}
 
 // How a judge chooses. Agreeing leaves paintings unbeaten for longest, and so does spite.
 type Taste = agreed | newest | coin | circle | spiteful
@@ -52,6 +70,32 @@ fn Evening.bring_back(edit self, named: [Name] = []) -> List<PaintingNumber> {
   for number in asked { _ = mark(edit @class, [number], is_away: false) }
   asked
 }
+
+fn Evening.one_sheet(edit self) -> List<Line> { lines_on(ballots(edit @class, [], [], @per_judge)) }
+
+// The students arrive in any order, and get their slips a few at a time.
+fn Evening.slips_on_arrival(edit self, group_size: GroupSize) -> List<Line> {
+  var arrivals = roll(@class)
+  @rng.shuffle(edit arrivals)
+  slips_in_turn(edit @class, arrivals, group_size, @per_judge)
+}
+
+// Prints these judges' slips a few at a time, and records nothing.
+fn slips_in_turn(
+  edit class: Class,
+  judges: [Name],
+  group_size: GroupSize,
+  per_judge: Int,
+) -> List<Line> {
+  var lines = List<Line>()
+  for group in judges.chunks(group_size) {
+    lines.extend(lines_on(ballots(edit class, group, [], per_judge)))
+  }
+
+  lines
+}
+
+fn roll(class: Class) -> List<Name> { class.students.map(student => student.name) }
 
 // Checks each line against the saved ballot, and records what's circled on it.
 fn Evening.hand_in(edit self, lines: [Line]) {
@@ -106,17 +150,23 @@ fn Evening.finish(edit self, limit: Int) {
   })
 }
 
-table Habit  | share_taken_home: Percent {
-  leaves_all | 0
-  takes_some | 25
-  takes_all  | 100
+// What `select` says to do, or none if it lists the paintings.
+fn advice(class: Class) -> Text? {
+  _ = select(class) catch shortage { return "{shortage}" }
+  none
 }
 
-type StudentCount = Int where 1 <= it <= 26
-type PaintingCount = Int where 21 <= it <= 32
-type FewPaintings = Int where 1 <= it <= 4
-type Percent = Int where 0 <= it <= 100
-type PerJudge = Int where 1 <= it <= 8
+fn paintings_shown(lines: [Line]) -> Int {
+  Set.of(lines.map(line => line.left) + lines.map(line => line.right)).size
+}
+
+fn pairs_asked(class: Class, named: [Name], absent: [Name]) -> List<(Text, Int, Int)> {
+  var printed = copy class
+  lines_on(ballots(edit printed, named, absent, 3))
+    .map(line => (line.judge, line.low(), line.high()))
+}
+
+// ---- Whether a selection comes ----
 
 test "a selection that waits comes, in a class of any shape that brings what it's asked to" (
   student_count: StudentCount,
@@ -165,16 +215,10 @@ test "a selection that waits comes, in a class of any shape that brings what it'
   evening.finish(limit)
 }
 
-// What `select` says to do, or none if it lists the paintings.
-fn advice(class: Class) -> Text? {
-  _ = select(class) catch shortage { return "{shortage}" }
-  none
-}
-
 test "an organizer who does what select says gets a selection, though some paintings never return" (
   student_count: JudgeCount,
   gone_count: FewPaintings,
-  weeks_before: FewPaintings,
+  weeks_before: FewWeeks,
   taste: Taste,
   seed: Int,
 ) {
@@ -193,40 +237,6 @@ test "an organizer who does what select says gets a selection, though some paint
 
     if message.contains("run another round") { playing.round() }
   })
-}
-
-test "bring asks for what a full room's slips need from home, and then those are the slips" (
-  counts: [FewPaintings; 12],
-  share_taken_home: Percent,
-  taste: Taste,
-  per_judge: PerJudge,
-  seed: Int,
-) {
-  set_time_limit(120s)
-  class = class_of(counts.map(count => Int(count)))
-  var evening = Evening { class, taste, per_judge, rng: random.new(seed), share_taken_home }
-  for week in 0..6 {
-    _ = evening.class.enter("Student {evening.rng.below(counts.size)}", "Late {week}")
-    evening.take_home()
-
-    var full_room = copy evening.class
-    _ = mark(edit full_room, [], is_away: false)
-    sheet = ballots(edit full_room, [], [], per_judge)
-    lines = lines_on(sheet)
-    var needed = List<PaintingNumber>()
-    for student in 0..counts.size {
-      for index, painting in evening.class.paintings {
-        is_on_slip = lines.any(line => line.is_about(index + 1))
-        if painting.painter == student and painting.is_away and is_on_slip {
-          needed.push(index + 1)
-        }
-      }
-    }
-
-    expect evening.bring_back() == needed
-    expect ballots(edit evening.class, [], [], per_judge) == sheet
-    evening.round()
-  }
 }
 
 test "a selection comes within a few rounds of the fewest that could give everything four votes" {
@@ -281,26 +291,75 @@ test "two students need a guest, since neither may compare their own with the ot
   evening.finish(6)
 }
 
-// Prints these judges' slips a few at a time, and records nothing.
-fn slips_in_turn(
-  edit class: Class,
-  judges: [Name],
-  group_size: GroupSize,
-  per_judge: Int,
-) -> List<Line> {
-  var lines = List<Line>()
-  for group in judges.chunks(group_size) {
-    lines.extend(lines_on(ballots(edit class, group, [], per_judge)))
+// ---- What to bring ----
+
+test "bring asks for what a full room's slips need from home, and then those are the slips" (
+  counts: [FewPaintings; 12],
+  share_taken_home: Percent,
+  taste: Taste,
+  per_judge: PerJudge,
+  seed: Int,
+) {
+  set_time_limit(120s)
+  class = class_of(counts.map(count => Int(count)))
+  var evening = Evening { class, taste, per_judge, rng: random.new(seed), share_taken_home }
+  for week in 0..6 {
+    _ = evening.class.enter("Student {evening.rng.below(counts.size)}", "Late {week}")
+    evening.take_home()
+
+    var full_room = copy evening.class
+    _ = mark(edit full_room, [], is_away: false)
+    sheet = ballots(edit full_room, [], [], per_judge)
+    lines = lines_on(sheet)
+    var needed = List<PaintingNumber>()
+    for student in 0..counts.size {
+      for index, painting in evening.class.paintings {
+        is_on_slip = lines.any(line => line.is_about(index + 1))
+        if painting.painter == student and painting.is_away and is_on_slip {
+          needed.push(index + 1)
+        }
+      }
+    }
+
+    expect evening.bring_back() == needed
+    expect ballots(edit evening.class, [], [], per_judge) == sheet
+    evening.round()
   }
-
-  lines
 }
 
-fn roll(class: Class) -> List<Name> { class.students.map(student => student.name) }
+test "a named judge's slip is the one that bring meant, and is the same if it's printed again" (
+  counts: [FewPaintings; 10],
+  share_taken_home: Percent,
+  taste: Taste,
+  per_judge: FewBallots,
+  seed: Int,
+) {
+  set_time_limit(120s)
+  class = class_of(counts.map(count => Int(count)))
+  var evening = Evening { class, taste, per_judge, rng: random.new(seed), share_taken_home }
+  for _ in 0..20 {
+    named = evening.rng.sample(roll(class), 1)
+    evening.take_home()
+    var full_room = evening.class.with_everything_here()
+    sheet = ballots(edit full_room, named, [], per_judge)
+    needed = class.entered().filter(number => {
+      evening.class.is_away(number) and lines_on(sheet).any(line => line.is_about(number))
+    })
 
-fn paintings_shown(lines: [Line]) -> Int {
-  Set.of(lines.map(line => line.left) + lines.map(line => line.right)).size
+    expect evening.bring_back(named).sorted() == needed
+    for _ in 0..2 {
+      expect ballots(edit evening.class, named, [], per_judge) == sheet
+    }
+
+    for line in lines_on(sheet) {
+      if evening.rng.chance(0.3) {
+        _ = evening.class.record(line.ballot, evening.choose(line.left, line.right))
+      }
+    }
+  }
 }
+
+// ---- Slips that are printed by name ----
 
 test "slips that are printed one at a time cover the class's paintings" {
   var class = class_of(List.filled(14, 3))
@@ -316,19 +375,6 @@ test "slips that are printed one at a time bring the selection within eight roun
     }
   })
 }
-
-type JudgeCount = Int where 8 <= it <= 20
-type GroupSize = Int where 1 <= it <= 3
-type FewBallots = Int where 2 <= it <= 4
-
-// The students arrive in any order, and get their slips a few at a time.
-fn Evening.slips_on_arrival(edit self, group_size: GroupSize) -> List<Line> {
-  var arrivals = roll(@class)
-  @rng.shuffle(edit arrivals)
-  slips_in_turn(edit @class, arrivals, group_size, @per_judge)
-}
-
-fn Evening.one_sheet(edit self) -> List<Line> { lines_on(ballots(edit @class, [], [], @per_judge)) }
 
 test "slips that are printed as people arrive do about as well as one sheet" (
   student_count: JudgeCount,
@@ -372,44 +418,6 @@ test "ballots that never come back don't keep the selection from coming" (
   _ = play_until_selection(edit apart, 2 * usual, (edit evening) => {
     evening.hand_in(evening.slips_on_arrival(group_size).filter(line => faithful.has(line.judge)))
   })
-}
-
-test "a named judge's slip is the one that bring meant, and is the same if it's printed again" (
-  counts: [FewPaintings; 10],
-  share_taken_home: Percent,
-  taste: Taste,
-  per_judge: FewBallots,
-  seed: Int,
-) {
-  set_time_limit(120s)
-  class = class_of(counts.map(count => Int(count)))
-  var evening = Evening { class, taste, per_judge, rng: random.new(seed), share_taken_home }
-  for _ in 0..20 {
-    named = evening.rng.sample(roll(class), 1)
-    evening.take_home()
-    var full_room = evening.class.with_everything_here()
-    sheet = ballots(edit full_room, named, [], per_judge)
-    needed = class.entered().filter(number => {
-      evening.class.is_away(number) and lines_on(sheet).any(line => line.is_about(number))
-    })
-
-    expect evening.bring_back(named).sorted() == needed
-    for _ in 0..2 {
-      expect ballots(edit evening.class, named, [], per_judge) == sheet
-    }
-
-    for line in lines_on(sheet) {
-      if evening.rng.chance(0.3) {
-        _ = evening.class.record(line.ballot, evening.choose(line.left, line.right))
-      }
-    }
-  }
-}
-
-fn pairs_asked(class: Class, named: [Name], absent: [Name]) -> List<(Text, Int, Int)> {
-  var printed = copy class
-  lines_on(ballots(edit printed, named, absent, 3))
-    .map(line => (line.judge, line.low(), line.high()))
 }
 
 test "unless judges are named, the ballots that are out make no difference" (
