@@ -126,13 +126,21 @@ class Term:
             assert self.votes[number] >= 4 or is_owed, number
 
 
-def ordinary_term():
-    term = Term("ordinary", 14)
+def twelve_weeks(folder, one_at_a_time=False, after_week=lambda term, is_entering: None):
+    """Plays a term of 14 students, who enter six paintings in each of the first nine weeks."""
+    term = Term(folder, 14)
     for week in range(12):
-        for _ in range(6 if week < 9 else 0):
+        is_entering = week < 9
+        for _ in range(6 if is_entering else 0):
             term.enter(term.rng.choice(term.students), 1)
-        term.week(3)
+        term.week(3, one_at_a_time)
+        after_week(term, is_entering)
     term.finish()
+    return term
+
+
+def ordinary_term():
+    term = twelve_weeks("ordinary")
 
     # More newcomers than there are places can't all hang, so the selection has to wait for them.
     term.enter(term.students[0], 21)
@@ -144,34 +152,23 @@ def ordinary_term():
 
 
 def term_with_paintings_at_home():
-    term = Term("at home", 14)
-    for week in range(12):
-        for _ in range(6 if week < 9 else 0):
-            term.enter(term.rng.choice(term.students), 1)
-        term.week(3)
+    def take_all_home(term, _is_entering):
         term.take_home(1)
         term.bring(3)
-    term.finish()
+
+    twelve_weeks("at home", after_week=take_all_home)
 
 
 def term_with_wrong_names():
-    term = Term("wrong names", 14)
-    for week in range(12):
-        for _ in range(6 if week < 9 else 0):
-            term.enter(term.rng.choice(term.students), 1)
-        term.week(3)
-        for _ in range(3 if week < 9 else 0):
+    def correct_three(term, is_entering):
+        for _ in range(3 if is_entering else 0):
             term.reassign_to_a_judge()
-    term.finish()
+
+    twelve_weeks("wrong names", after_week=correct_three)
 
 
 def term_with_slips_on_arrival():
-    term = Term("on arrival", 14)
-    for week in range(12):
-        for _ in range(6 if week < 9 else 0):
-            term.enter(term.rng.choice(term.students), 1)
-        term.week(3, one_at_a_time=True)
-    term.finish()
+    twelve_weeks("on arrival", one_at_a_time=True)
 
 
 def whole_school():
