@@ -3,6 +3,8 @@
 // when they're printed by name.
 import random
 import ./classes { class_of, hand_over, numbers, vote_in_order }
+import ./ratings
+import ./rounds { ballots, bring }
 import ./sheets { Line, lines_on }
 import ./simulations { Simulation, play_until_selection }
 

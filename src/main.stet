@@ -8,6 +8,7 @@ import ./class {
 }
 import ./commands
 import ./names { Name }
+import ./rounds
 import ./selection
 import ./slips
 import ./storage
@@ -101,7 +102,7 @@ fn run(folder: Path, command: Command) -> Text {
   }
 
   // The ballots are for the judges, the absences and the count that were asked for.
-  claim before commands.ballots(_, named, absent, per_judge) {
+  claim before rounds.ballots(_, named, absent, per_judge) {
     command is :ballots(judges, options)
       and named == judges
       and absent == options.absent
@@ -110,7 +111,7 @@ fn run(folder: Path, command: Command) -> Text {
 
   claim if succeeds and command is :bring(judges, options) {
     last storage.decode returned saved
-      and result == commands.bring(saved, judges, options.absent, options.each)
+      and result == rounds.bring(saved, judges, options.absent, options.each)
   }
 
   claim if succeeds and command is :select {
@@ -136,10 +137,10 @@ fn run(folder: Path, command: Command) -> Text {
       storage.change(folder, (edit class) => commands.mark(edit class, numbers, is_away: false))
     :list => commands.list(storage.load(folder))
     :ballots(judges, options) => storage.change(folder, (edit class) => {
-      commands.ballots(edit class, judges, options.absent, options.each)
+      rounds.ballots(edit class, judges, options.absent, options.each)
     })
     :bring(judges, options) =>
-      commands.bring(storage.load(folder), judges, options.absent, options.each)
+      rounds.bring(storage.load(folder), judges, options.absent, options.each)
     :record(choices) => storage.change(folder, (edit class) => commands.record(edit class, choices))
     :erase(ballot) => storage.change(folder, (edit class) => commands.erase(edit class, ballot))
     :select => commands.select(storage.load(folder))
