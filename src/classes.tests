@@ -1,5 +1,11 @@
-// Builds classes for the other modules' tests.
+// Builds classes and panels for the other modules' tests.
 import ./class { Class, PaintingNumber, Question, StudentId }
+import ./panels { Attendance, Panel }
+
+pub const everyone: Attendance = :all_but([])
+
+// Every student judges, on one sheet.
+pub fn whole_panel(class: Class, per_judge: Int) -> Panel { Panel.of(class, everyone, per_judge) }
 
 // Student i enters `painting_counts[i]` paintings, which are numbered student by student.
 pub fn class_of(painting_counts: [Int]) -> Class {

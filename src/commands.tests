@@ -2,7 +2,8 @@
 // ask whether a selection comes, whether `bring` asks for the right paintings, and how slips do
 // when they're printed by name.
 import random
-import ./classes { class_of, hand_over, numbers, vote_in_order }
+import ./classes { class_of, everyone, hand_over, numbers, vote_in_order }
+import ./panels { Attendance }
 import ./ratings
 import ./rounds { ballots, bring }
 import ./sheets { Line, lines_on }
@@ -64,8 +65,8 @@ fn Evening.take_home(edit self) {
 }
 
 // Brings back what `bring` asks for, and returns those numbers in the order of its list.
-fn Evening.bring_back(edit self, named: [Name] = []) -> List<PaintingNumber> {
-  asked = bring(@class, named, [], @per_judge)
+fn Evening.bring_back(edit self, attendance: Attendance = everyone) -> List<PaintingNumber> {
+  asked = bring(@class, attendance, @per_judge)
     .lines()
     .filter_map(line => { (try line.cut_text("No. ").1).cut(':').0.to_int() })
 
@@ -73,7 +74,9 @@ fn Evening.bring_back(edit self, named: [Name] = []) -> List<PaintingNumber> {
   asked
 }
 
-fn Evening.one_sheet(edit self) -> List<Line> { lines_on(ballots(edit @class, [], [], @per_judge)) }
+fn Evening.one_sheet(edit self) -> List<Line> {
+  lines_on(ballots(edit @class, everyone, @per_judge))
+}
 
 // The students arrive in any order, and get their slips a few at a time.
 fn Evening.slips_on_arrival(edit self, group_size: GroupSize) -> List<Line> {
@@ -91,7 +94,7 @@ fn slips_in_turn(
 ) -> List<Line> {
   var lines = List<Line>()
   for group in judges.chunks(group_size) {
-    lines.extend(lines_on(ballots(edit class, group, [], per_judge)))
+    lines.extend(lines_on(ballots(edit class, :named(group), per_judge)))
   }
 
   lines
@@ -162,10 +165,9 @@ fn paintings_shown(lines: [Line]) -> Int {
   Set.of(lines.map(line => line.left) + lines.map(line => line.right)).size
 }
 
-fn pairs_asked(class: Class, named: [Name], absent: [Name]) -> List<(Text, Int, Int)> {
+fn pairs_asked(class: Class, attendance: Attendance) -> List<(Text, Int, Int)> {
   var printed = copy class
-  lines_on(ballots(edit printed, named, absent, 3))
-    .map(line => (line.judge, line.low(), line.high()))
+  lines_on(ballots(edit printed, attendance, 3)).map(line => (line.judge, line.low(), line.high()))
 }
 
 // ---- Whether a selection comes ----
@@ -266,7 +268,7 @@ test "one round ends the wait for a late entry that would hang" {
 
 test "a student who is alone, or who has all but two paintings, needs a guest" {
   var alone = class_of([21])
-  expect ballots(edit alone, [], [], 3) fails :nothing_to_ask
+  expect ballots(edit alone, everyone, 3) fails :nothing_to_ask
 
   // Both of the second student's paintings have had their only pair, so neither has four votes.
   var evening = Evening {
@@ -277,7 +279,7 @@ test "a student who is alone, or who has all but two paintings, needs a guest" {
   }
 
   evening.round()
-  expect ballots(edit evening.class, [], [], 3) fails :nothing_to_ask
+  expect ballots(edit evening.class, everyone, 3) fails :nothing_to_ask
   expect select(evening.class) fails selection.NeedsVotes { painting_count: 2, is_any_away: false }
   evening.per_judge = 3
   evening.finish(2)
@@ -311,7 +313,7 @@ test "bring asks for what a full room's slips need from home, and then those are
 
     var full_room = copy evening.class
     _ = mark(edit full_room, [], is_away: false)
-    sheet = ballots(edit full_room, [], [], per_judge)
+    sheet = ballots(edit full_room, everyone, per_judge)
     lines = lines_on(sheet)
     var needed = List<PaintingNumber>()
     for student in 0..counts.size {
@@ -324,7 +326,7 @@ test "bring asks for what a full room's slips need from home, and then those are
     }
 
     expect evening.bring_back() == needed
-    expect ballots(edit evening.class, [], [], per_judge) == sheet
+    expect ballots(edit evening.class, everyone, per_judge) == sheet
     evening.round()
   }
 }
@@ -340,17 +342,17 @@ test "a named judge's slip is the one that bring meant, and is the same if it's 
   class = class_of(counts.map(count => Int(count)))
   var evening = Evening { class, taste, per_judge, rng: random.new(seed), share_taken_home }
   for _ in 0..20 {
-    named = evening.rng.sample(roll(class), 1)
+    named = Attendance.named(evening.rng.sample(roll(class), 1))
     evening.take_home()
     var full_room = evening.class.with_everything_here()
-    sheet = ballots(edit full_room, named, [], per_judge)
+    sheet = ballots(edit full_room, named, per_judge)
     needed = class.entered().filter(number => {
       evening.class.is_away(number) and lines_on(sheet).any(line => line.is_about(number))
     })
 
     expect evening.bring_back(named).sorted() == needed
     for _ in 0..2 {
-      expect ballots(edit evening.class, named, [], per_judge) == sheet
+      expect ballots(edit evening.class, named, per_judge) == sheet
     }
 
     for line in lines_on(sheet) {
@@ -410,7 +412,7 @@ test "ballots that never come back don't keep the selection from coming" (
   var together = Evening { class, taste, per_judge: 3, rng: random.new(seed) }
 
   // A whole sheet is thrown away, and after that just four students return their slips.
-  _ = ballots(edit together.class, [], [], unused_each)
+  _ = ballots(edit together.class, everyone, unused_each)
   faithful = together.rng.sample(class.students.map(student => Text(student.name)), 4)
   var apart = copy together
   usual = play_until_selection(edit together, 60, (edit evening) => {
@@ -432,7 +434,7 @@ test "unless judges are named, the ballots that are out make no difference" (
   before = copy evening.class
   _ = evening.slips_on_arrival(1)
   absent = evening.rng.sample(roll(class), each(0, 3))
-  expect pairs_asked(evening.class, [], absent) == pairs_asked(before, [], absent)
+  expect pairs_asked(evening.class, :all_but(absent)) == pairs_asked(before, :all_but(absent))
 }
 
 test "a slip doesn't allow for a ballot that's void, or has a withdrawn painting" {
@@ -446,5 +448,5 @@ test "a slip doesn't allow for a ballot that's void, or has a withdrawn painting
     hand_over(edit unasked, 1, 1)
   }
 
-  expect pairs_asked(asked, ["Student 2"], []) == pairs_asked(unasked, ["Student 2"], [])
+  expect pairs_asked(asked, :named(["Student 2"])) == pairs_asked(unasked, :named(["Student 2"]))
 }

@@ -8,6 +8,7 @@ import ./class {
 }
 import ./commands
 import ./names { Name }
+import ./panels { Attendance }
 import ./rounds
 import ./selection
 import ./slips
@@ -65,6 +66,16 @@ fn names_judges_and_absentees(command: Command) -> Bool {
     and not options.absent.is_empty()
 }
 
+fn attendance_of(judges: [Name], options: BallotOptions) -> Attendance {
+  proved require judges.is_empty() or options.absent.is_empty()
+  claim match result {
+    :named(named) => named == judges and not judges.is_empty() and options.absent.is_empty()
+    :all_but(absent) => absent == options.absent and judges.is_empty()
+  }
+
+  if judges.is_empty() { :all_but(options.absent) } else { :named(judges) }
+}
+
 // There are no numbers just when there's `--all`, which `run` relies on.
 fn says_what_to_mark(command: Command) -> Bool {
   match command {
@@ -77,6 +88,8 @@ fn says_what_to_mark(command: Command) -> Bool {
 claim never uses files except [run]
 
 fn run(folder: Path, command: Command) -> Text {
+  proved require not names_judges_and_absentees(command)
+
   // Whatever a command does, the class that it saves follows from the one that it read. Only a new
   // class is saved without reading one.
   claim never uses files except [storage.load, storage.start, storage.change]
@@ -102,16 +115,15 @@ fn run(folder: Path, command: Command) -> Text {
   }
 
   // The ballots are for the judges, the absences and the count that were asked for.
-  claim before rounds.ballots(_, named, absent, per_judge) {
+  claim before rounds.ballots(_, attendance, per_judge) {
     command is :ballots(judges, options)
-      and named == judges
-      and absent == options.absent
+      and attendance == attendance_of(judges, options)
       and per_judge == options.each
   }
 
   claim if succeeds and command is :bring(judges, options) {
     last storage.decode returned saved
-      and result == rounds.bring(saved, judges, options.absent, options.each)
+      and result == rounds.bring(saved, attendance_of(judges, options), options.each)
   }
 
   claim if succeeds and command is :select {
@@ -137,10 +149,10 @@ fn run(folder: Path, command: Command) -> Text {
       storage.change(folder, (edit class) => commands.mark(edit class, numbers, is_away: false))
     :list => commands.list(storage.load(folder))
     :ballots(judges, options) => storage.change(folder, (edit class) => {
-      rounds.ballots(edit class, judges, options.absent, options.each)
+      rounds.ballots(edit class, attendance_of(judges, options), options.each)
     })
     :bring(judges, options) =>
-      rounds.bring(storage.load(folder), judges, options.absent, options.each)
+      rounds.bring(storage.load(folder), attendance_of(judges, options), options.each)
     :record(choices) => storage.change(folder, (edit class) => commands.record(edit class, choices))
     :erase(ballot) => storage.change(folder, (edit class) => commands.erase(edit class, ballot))
     :select => commands.select(storage.load(folder))

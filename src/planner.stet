@@ -13,6 +13,7 @@ import ./class {
   is_open,
 }
 import ./defeats
+import ./panels { Panel }
 import ./ratings { Rating }
 import ./selection { had_four_votes }
 
@@ -51,18 +52,16 @@ const extra_votes = 2
 // Returns `per_judge` questions for each judge, or as many as they have left among the paintings
 // that are here. Judges who are named may be only part of the evening's round, so their questions
 // allow for the ballots that the others have out.
-pub fn plan(
-  class: Class,
-  judges: [StudentId],
-  per_judge: Int,
-  are_named: Bool = false,
-) -> List<Question> {
-  claim every question in result { judges.has(question.judge) and is_askable(class, question) }
+pub fn plan(class: Class, panel: Panel) -> List<Question> {
+  claim every question in result {
+    panel.judges.has(question.judge) and is_askable(class, question)
+  }
+
   claim result.all_distinct(question => question)
 
   // A judge who has a pair left is asked something.
   claim every left: Question {
-    if per_judge >= 1 and judges.has(left.judge) and is_askable(class, left) {
+    if panel.per_judge >= 1 and panel.judges.has(left.judge) and is_askable(class, left) {
       any question in result { question.judge == left.judge }
     }
   }
@@ -75,8 +74,8 @@ pub fn plan(
     selection.leaders(class, ratings.estimate(class.paintings.size, votes)),
   )
   claim every left: Question {
-    if per_judge >= 1
-        and judges.has(left.judge)
+    if panel.per_judge >= 1
+        and panel.judges.has(left.judge)
         and is_askable(class, left)
         and is_about_unheard(votes, awaited, left) {
       asks_about_unheard(votes, awaited, result)
@@ -94,44 +93,44 @@ pub fn plan(
     if ballot.choice is not none { round.note(ballot.question) }
   }
 
-  if are_named { round.allow_for_others(class.ballots, judges) }
+  if panel.are_named { round.allow_for_others(class.ballots, panel.judges) }
 
   // Ties are broken in a different order each week, so that no number or judge always goes first.
-  var rng = random.new(round.asked.size), waiting = copy judges
+  var rng = random.new(round.asked.size), waiting = copy panel.judges
   rng.shuffle(edit round.prospects)
   rng.shuffle(edit waiting)
 
   // Judges take turns, so that a newcomer's votes come from different people.
   var questions = List<Question>()
-  for turn in 0..per_judge {
-    invariant is_sound(class, judges, round, questions)
+  for turn in 0..panel.per_judge {
+    invariant is_sound(class, panel.judges, round, questions)
     invariant asks_about_unheard(votes, awaited, questions)
       or wants_hearings(votes, awaited, round.prospects)
-    invariant asks_about_unheard(votes, awaited, questions) or every judge in judges {
+    invariant asks_about_unheard(votes, awaited, questions) or every judge in panel.judges {
       (turn == 0 and waiting.has(judge)) or cannot_help(class, votes, awaited, judge)
     }
 
-    invariant every judge in waiting { judges.has(judge) }
-    invariant every judge in judges {
+    invariant every judge in waiting { panel.judges.has(judge) }
+    invariant every judge in panel.judges {
       (turn == 0 and waiting.has(judge)) or is_served(class, questions, judge)
     }
 
     if waiting.is_empty() { break }
     in_turn = replace(edit waiting, [])
     for at, judge in in_turn {
-      invariant is_sound(class, judges, round, questions)
+      invariant is_sound(class, panel.judges, round, questions)
       invariant asks_about_unheard(votes, awaited, questions)
         or wants_hearings(votes, awaited, round.prospects)
-      invariant asks_about_unheard(votes, awaited, questions) or every other in judges {
+      invariant asks_about_unheard(votes, awaited, questions) or every other in panel.judges {
         in_turn[at..].has(other) or cannot_help(class, votes, awaited, other)
       }
 
-      invariant every other in waiting { judges.has(other) }
-      invariant every other in judges {
+      invariant every other in waiting { panel.judges.has(other) }
+      invariant every other in panel.judges {
         in_turn[at..].has(other) or is_served(class, questions, other)
       }
 
-      proof askable_questions_remain(class, judges, round, questions, votes, awaited, judge)
+      proof askable_questions_remain(class, panel.judges, round, questions, votes, awaited, judge)
       question = round.ask(judge) else continue
       questions.push(question)
       waiting.push(judge)
@@ -427,37 +426,27 @@ pub spec fn works_on(
 }
 
 // A selection that waits is being worked on, if the paintings in the plan for a full room are here.
-pub proof fn waiting_is_worked_on(
-  class: Class,
-  full_room: Class,
-  judges: [StudentId],
-  per_judge: Int,
-  are_named: Bool,
-) {
-  require per_judge >= 1, differ_only_in_marks(class, full_room)
+pub proof fn waiting_is_worked_on(class: Class, full_room: Class, panel: Panel) {
+  require panel.per_judge >= 1, differ_only_in_marks(class, full_room)
   require every painting in full_room.paintings { not painting.is_away }
 
   spec votes = class.votes()
   spec hanging = selection.leaders(class, ratings.estimate(class.paintings.size, votes))
-  claim if plan(full_room, judges, per_judge, are_named) returns wished
+  claim if plan(full_room, panel) returns wished
       and (every question in wished { is_askable(class, question) })
-      and plan(class, judges, per_judge, are_named) returns questions
+      and plan(class, panel) returns questions
       and selection.select(class) fails _
       and selection.awaited(class, hanging) returns awaited
       and selection.awaited(full_room, hanging) returns _ {
-    works_on(class, awaited, judges, questions)
+    works_on(class, awaited, panel.judges, questions)
   } by {
     selection.same_standing(class, full_room)
     spec waiting = selection.awaited(class, hanging)
     spec waiting_there = selection.awaited(full_room, hanging)
     prove waiting.size > 0 and waiting.has(waiting[0])
     prove every left: Question { is_open(class, left) == is_askable(full_room, left) }
-    prove if asks_about_unheard(
-      votes,
-      waiting_there,
-      plan(full_room, judges, per_judge, are_named),
-    ) {
-      asks_about_unheard(votes, waiting, plan(class, judges, per_judge, are_named))
+    prove if asks_about_unheard(votes, waiting_there, plan(full_room, panel)) {
+      asks_about_unheard(votes, waiting, plan(class, panel))
     }
   }
 }

@@ -1,28 +1,25 @@
 // The two commands that prepare a round of judging: `ballots` prints its slips, and `bring` lists
 // the paintings that those need from home.
 import ./class {
-  BallotNumber, Class, Painting, PaintingNumber, Question, Refusal, StudentId, differ_only_in_marks,
+  BallotNumber, Class, Painting, PaintingNumber, Question, Refusal, differ_only_in_marks,
   is_askable, is_open,
 }
-import ./names { Name }
+import ./panels { Attendance, Panel }
 import ./planner
 import ./ratings
 import ./selection
 import ./slips
 
-// Prints ballots for those who are named, or else for all who haven't left, apart from the absent.
-pub fn ballots(edit class: Class, named: [Name], absent: [Name], per_judge: Int) -> Text {
+// Issues the next ballots for those who attend, and returns the sheet to print.
+pub fn ballots(edit class: Class, attendance: Attendance, per_judge: Int) -> Text {
   claim adds_blank_ballots(old class, class)
 
   // The slips have each of the planned questions once, and no others.
   claim if succeeds {
+    panel = Panel.of(old class, attendance, per_judge)
     last slips.sheet(_, judges, numbers) returned _
-      and judges == present(old class, named, absent)
-      and are_ballots_for(
-        class,
-        numbers,
-        planner.plan(old class, judges, per_judge, named.size > 0),
-      )
+      and judges == panel.judges
+      and are_ballots_for(class, numbers, planner.plan(old class, panel))
   }
 
   // No slip asks about a painting that's away.
@@ -43,30 +40,31 @@ pub fn ballots(edit class: Class, named: [Name], absent: [Name], per_judge: Int)
 
   // It says that the judges have run out of pairs only when they have.
   claim if fails :nothing_to_ask and per_judge >= 1 {
+    invited = Panel.of(old class, attendance, per_judge).judges
     every question: Question {
-      not (present(old class, named, absent).has(question.judge) and is_open(old class, question))
+      not (invited.has(question.judge) and is_open(old class, question))
     }
   }
 
   // It says to bring paintings only when the judges have pairs left, and each needs one from home.
   claim if fails :nothing_here_to_ask and per_judge >= 1 {
-    invited = present(old class, named, absent)
+    invited = Panel.of(old class, attendance, per_judge).judges
     (any question: Question { invited.has(question.judge) and is_open(old class, question) })
       and every question: Question {
         not (invited.has(question.judge) and is_askable(old class, question))
       }
   }
 
-  judges = present(class, named, absent)
-  questions = planner.plan(class, judges, per_judge, are_named: named.size > 0)
+  panel = Panel.of(class, attendance, per_judge)
+  questions = planner.plan(class, panel)
   if questions.is_empty() {
     would_bringing_help = class.away_count() > 0
-      and not planner.plan(class.with_everything_here(), judges, 1).is_empty()
+      and not planner.plan(class.with_everything_here(), Panel { ..panel, per_judge: 1 }).is_empty()
     fail if would_bringing_help { Refusal.nothing_here_to_ask } else { Refusal.nothing_to_ask }
   }
 
   numbers = issue_all(edit class, questions.sorted_by(question => question.judge))
-  slips.sheet(class, judges, numbers)
+  slips.sheet(class, panel.judges, numbers)
 }
 
 fn issue_all(edit class: Class, questions: [Question]) -> List<BallotNumber> {
@@ -98,20 +96,16 @@ spec fn are_ballots_for(class: Class, numbers: [BallotNumber], questions: [Quest
 }
 
 // Lists the away paintings on the slips that `ballots` would print if everything were here.
-pub fn bring(class: Class, named: [Name], absent: [Name], per_judge: Int) -> Text {
+pub fn bring(class: Class, attendance: Attendance, per_judge: Int) -> Text {
   claim succeeds
-    == (present(class, named, absent) returns judges
-      and not planner.plan(class.with_everything_here(), judges, per_judge, named.size > 0)
-        .is_empty())
+    == (Panel.of(class, attendance, per_judge) returns panel
+      and not planner.plan(class.with_everything_here(), panel).is_empty())
   claim if succeeds {
-    invited = present(class, named, absent)
-    planned = planner.plan(class.with_everything_here(), invited, per_judge, named.size > 0)
+    planned = planner.plan(class.with_everything_here(), Panel.of(class, attendance, per_judge))
     result == requests_for(class, to_bring(class, planned))
   }
 
-  full_room = class.with_everything_here()
-  questions =
-    planner.plan(full_room, present(class, named, absent), per_judge, are_named: named.size > 0)
+  questions = planner.plan(class.with_everything_here(), Panel.of(class, attendance, per_judge))
   if questions.is_empty() { fail Refusal.nothing_to_ask }
   requests(class, to_bring(class, questions))
 }
@@ -163,71 +157,25 @@ spec fn request_for(class: Class, number: PaintingNumber) -> [u8] {
 
 // If the class brings what it's asked to, and takes nothing else home, then the next round works on
 // a selection that waits.
-pub proof fn bringing_is_enough(
-  was: Class,
-  now: Class,
-  judges: [StudentId],
-  per_judge: Int,
-  are_named: Bool,
-) {
-  require per_judge >= 1, differ_only_in_marks(was, now)
+pub proof fn bringing_is_enough(was: Class, now: Class, panel: Panel) {
+  require panel.per_judge >= 1, differ_only_in_marks(was, now)
 
   spec hanging = selection.leaders(now, ratings.estimate(now.paintings.size, now.votes()))
   claim if was.with_everything_here() returns full_room
-      and planner.plan(full_room, judges, per_judge, are_named) returns wished
+      and planner.plan(full_room, panel) returns wished
       and to_bring(was, wished) returns asked
       and (every index, painting in now.paintings {
         not painting.is_away or (was.paintings[index].is_away and not asked.has(index + 1))
       })
-      and planner.plan(now, judges, per_judge, are_named) returns questions
+      and planner.plan(now, panel) returns questions
       and selection.select(now) fails _
       and selection.awaited(now, hanging) returns awaited
       and selection.awaited(full_room, hanging) returns _ {
-    planner.works_on(now, awaited, judges, questions)
+    planner.works_on(now, awaited, panel.judges, questions)
   } by {
     spec full_room = was.with_everything_here()
-    spec wished = planner.plan(full_room, judges, per_judge, are_named)
+    spec wished = planner.plan(full_room, panel)
     prove every question in wished { is_askable(now, question) }
-    planner.waiting_is_worked_on(now, full_room, judges, per_judge, are_named)
+    planner.waiting_is_worked_on(now, full_room, panel)
   }
-}
-
-fn present(class: Class, named: [Name], absent: [Name]) -> List<StudentId> {
-  claim succeeds or fails :unknown_student(_)
-  claim if succeeds {
-    every id, student in class.students {
-      is_invited = if named.is_empty() {
-        not student.has_left
-      } else {
-        is_among(named, student.name)
-      }
-
-      result.has(id) == (is_invited and not is_among(absent, student.name))
-    }
-  }
-
-  claim if succeeds {
-    result.all_distinct(id => id) and every id in result { 0 <= id < class.students.size }
-  }
-
-  named_ids = named.map(name => class.student_named(name))
-  absent_ids = absent.map(name => class.student_named(name))
-  var judges = List<StudentId>()
-  for id, student in class.students {
-    invariant every judge in judges { 0 <= judge < id }
-    invariant every done in 0..id {
-      judges.has(done)
-        == ((if named.is_empty() { not class.students[done].has_left } else { named_ids.has(done) })
-          and not absent_ids.has(done))
-    }
-
-    is_invited = if named.is_empty() { not student.has_left } else { named_ids.has(id) }
-    if is_invited and not absent_ids.has(id) { judges.push(id) }
-  }
-
-  judges
-}
-
-spec fn is_among(typed: [Name], name: Name) -> Bool {
-  any spelling in typed { names.key(spelling) == names.key(name) }
 }

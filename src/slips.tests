@@ -1,18 +1,18 @@
 import random
-import ./classes { class_of }
+import ./classes { class_of, everyone }
 import ./rounds
 import ./sheets { Line, lines_on }
 
 test "a late painting comes first on about half of its ballots, whatever --each is" {
   var class = class_of(List.filled(14, 3))
   for _ in 0..8 {
-    for line in lines_on(rounds.ballots(edit class, [], [], 4)) {
+    for line in lines_on(rounds.ballots(edit class, everyone, 4)) {
       _ = class.record(line.ballot, if line.ballot % 5 == 0 { line.high() } else { line.low() })
     }
   }
 
   (late, _) = class.enter("Student 0", "Late")
-  lines = lines_on(rounds.ballots(edit class, [], [], each(2..=6)))
+  lines = lines_on(rounds.ballots(edit class, everyone, each(2..=6)))
   expect lines.count(line => line.is_about(late)) == 13
   expect 4 <= lines.count(line => line.left == late) <= 9
 }
@@ -38,7 +38,7 @@ test "all through a term, each painting has come first on about half of its ball
     _ = class.enter("Student {rng.below(student_count)}", "Late {week}")
     judges = rng.sample(class.students.map(student => student.name), rng.between(1, student_count))
     for named in judges.chunks(if is_one_at_a_time { 1 } else { judges.size }) {
-      sheet = rounds.ballots(edit class, named, [], per_judge) catch :nothing_to_ask { "" }
+      sheet = rounds.ballots(edit class, :named(named), per_judge) catch :nothing_to_ask { "" }
       for line in lines_on(sheet) {
         // A ballot that's printed again reads as it did.
         expect printed.get_or_insert(line.ballot, line) == line
@@ -63,7 +63,7 @@ test "the newer of two paintings is first about half the time, even on its first
     var class = class_of(List.filled(student_count, 2))
     for week in 0..10 {
       (late, _) = class.enter("Student {week % student_count}", "Late {week}")
-      round = lines_on(rounds.ballots(edit class, [], [], per_judge))
+      round = lines_on(rounds.ballots(edit class, everyone, per_judge))
       for line in round { _ = class.record(line.ballot, line.low()) }
       if round.first_where(line => line.is_about(late)) is some(debut) { debuts.push(debut) }
       lines.extend(round)

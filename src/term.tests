@@ -1,7 +1,7 @@
 // Plays whole terms with simulated students, who each see a painting's true merit through noise.
 import random
-import ./class { Class, PaintingNumber, Question, StudentId }
-import ./classes { class_of, numbers }
+import ./class { Class, PaintingNumber, Question }
+import ./classes { class_of, whole_panel }
 import ./planner
 import ./ratings { Rating }
 import ./selection
@@ -14,8 +14,6 @@ Term is Simulation {
     not (selection.select(@class) catch _ { [] }).is_empty()
   }
 }
-
-fn Term.everyone(self) -> List<StudentId> { numbers(0, @class.students.size - 1) }
 
 fn Term.enter(edit self) {
   _ = @class.enter("Student {@rng.below(@class.students.size)}", "Study {@merits.size}")
@@ -30,11 +28,11 @@ fn Term.answer(edit self, question: Question) {
 }
 
 fn Term.aimed_round(edit self) {
-  for question in planner.plan(@class, @everyone(), 3) { @answer(question) }
+  for question in planner.plan(@class, whole_panel(@class, 3)) { @answer(question) }
 }
 
 fn Term.random_round(edit self) {
-  for judge in @everyone() {
+  for judge in 0..@class.students.size {
     allowed = @class.entered().filter(number => @class.may_judge(judge, number))
     for _ in 0..3 {
       pair = @rng.sample(allowed, 2)
@@ -86,7 +84,7 @@ test "a term can end on time, or one round after a last-minute entry" {
 
 // The judges all choose the better painting, but some of their slips are lost.
 fn Term.agreed_round(edit self, lost_share: F64) {
-  for question in planner.plan(@class, @everyone(), 3) {
+  for question in planner.plan(@class, whole_panel(@class, 3)) {
     if @rng.chance(lost_share) { continue }
     is_low_better = @merits[question.low - 1] > @merits[question.high - 1]
     _ = @class.record(
