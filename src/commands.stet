@@ -83,14 +83,24 @@ pub fn reassign(edit class: Class, number: PaintingNumber, student: Str) -> Text
   "Reassigned {caption(class, number)}\n"
 }
 
-// Marks the paintings that are numbered, or else all that are entered.
-pub fn mark(edit class: Class, numbered: [PaintingNumber], is_away: Bool) -> Text {
-  claim succeeds == every number in numbered { (old class).is_entered(number) }
-  claim if succeeds {
-    sets_marks(old class.paintings, class.paintings, numbered, is_away)
+// The paintings that `away` or `back` is to mark.
+pub type ToMark = all_entered | numbered(List<PaintingNumber>)
+
+pub fn mark(edit class: Class, to_mark: ToMark, is_away: Bool) -> Text {
+  claim succeeds == match to_mark {
+    :all_entered => true
+    :numbered(numbered) => every number in numbered { (old class).is_entered(number) }
   }
 
-  numbers = if numbered.is_empty() { class.entered() } else { copy numbered }
+  claim if succeeds {
+    sets_marks(old class.paintings, class.paintings, to_mark, is_away)
+  }
+
+  numbers = match to_mark {
+    :all_entered => class.entered()
+    :numbered(numbered) => copy numbered
+  }
+
   for number in numbers { class.mark(number, is_away) }
 
   away_count = class.away_count()
@@ -99,14 +109,13 @@ pub fn mark(edit class: Class, numbered: [PaintingNumber], is_away: Bool) -> Tex
 }
 
 // The paintings that were meant have this mark, and the others have the one that they had.
-pub spec fn sets_marks(
-  was: [Painting],
-  now: [Painting],
-  numbered: [PaintingNumber],
-  is_away: Bool,
-) -> Bool {
+pub spec fn sets_marks(was: [Painting], now: [Painting], to_mark: ToMark, is_away: Bool) -> Bool {
   was.size == now.size and every index, painting in was {
-    is_meant = if numbered.is_empty() { not painting.is_withdrawn } else { numbered.has(index + 1) }
+    is_meant = match to_mark {
+      :all_entered => not painting.is_withdrawn
+      :numbered(numbered) => numbered.has(index + 1)
+    }
+
     now[index].is_away == if is_meant { is_away } else { painting.is_away }
   }
 }

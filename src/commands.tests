@@ -60,7 +60,9 @@ fn losses(class: Class, number: PaintingNumber) -> Int {
 
 fn Evening.take_home(edit self) {
   for number in @class.entered() {
-    if @rng.below(100) < @share_taken_home { _ = mark(edit @class, [number], is_away: true) }
+    if @rng.below(100) < @share_taken_home {
+      _ = mark(edit @class, :numbered([number]), is_away: true)
+    }
   }
 }
 
@@ -70,7 +72,7 @@ fn Evening.bring_back(edit self, attendance: Attendance = everyone) -> List<Pain
     .lines()
     .filter_map(line => { (try line.cut_text("No. ").1).cut(':').0.to_int() })
 
-  for number in asked { _ = mark(edit @class, [number], is_away: false) }
+  for number in asked { _ = mark(edit @class, :numbered([number]), is_away: false) }
   asked
 }
 
@@ -231,7 +233,7 @@ test "an organizer who does what select says gets a selection, though some paint
   var evening = Evening { class, taste, per_judge: 3, rng: random.new(seed) }
   for _ in 1..weeks_before { evening.round() }
   gone = evening.rng.sample(class.entered(), gone_count)
-  _ = mark(edit evening.class, gone, is_away: true)
+  _ = mark(edit evening.class, :numbered(gone), is_away: true)
 
   _ = play_until_selection(edit evening, 20, (edit playing) => {
     message = advice(playing.class) else panic("the selection waits")
@@ -312,7 +314,7 @@ test "bring asks for what a full room's slips need from home, and then those are
     evening.take_home()
 
     var full_room = copy evening.class
-    _ = mark(edit full_room, [], is_away: false)
+    _ = mark(edit full_room, :all_entered, is_away: false)
     sheet = ballots(edit full_room, everyone, per_judge)
     lines = lines_on(sheet)
     var needed = List<PaintingNumber>()

@@ -6,7 +6,7 @@ import ./class {
   Class, Refusal, keeps_marks, keeps_names, keeps_painters, keeps_questions, keeps_titles,
   sets_painter,
 }
-import ./commands
+import ./commands { ToMark }
 import ./names { Name }
 import ./panels { Attendance }
 import ./rounds
@@ -76,12 +76,20 @@ fn attendance_of(judges: [Name], options: BallotOptions) -> Attendance {
   if judges.is_empty() { :all_but(options.absent) } else { :named(judges) }
 }
 
-// There are no numbers just when there's `--all`, which `run` relies on.
 fn says_what_to_mark(command: Command) -> Bool {
   match command {
     :away(numbers, options) | :back(numbers, options) => numbers.is_empty() == options.all
     else => true
   }
+}
+
+fn to_mark(numbers: [Int], options: MarkOptions) -> ToMark {
+  claim match result {
+    :all_entered => options.all
+    :numbered(numbered) => numbered == numbers and not options.all
+  }
+
+  if options.all { :all_entered } else { :numbered(numbers) }
 }
 
 // So the claims on `run` cover all that's saved.
@@ -143,10 +151,12 @@ fn run(folder: Path, command: Command) -> Text {
     :restore(number) => storage.change(folder, (edit class) => commands.restore(edit class, number))
     :reassign(number, student) =>
       storage.change(folder, (edit class) => commands.reassign(edit class, number, student))
-    :away(numbers, _) =>
-      storage.change(folder, (edit class) => commands.mark(edit class, numbers, is_away: true))
-    :back(numbers, _) =>
-      storage.change(folder, (edit class) => commands.mark(edit class, numbers, is_away: false))
+    :away(numbers, options) => storage.change(folder, (edit class) => {
+      commands.mark(edit class, to_mark(numbers, options), is_away: true)
+    })
+    :back(numbers, options) => storage.change(folder, (edit class) => {
+      commands.mark(edit class, to_mark(numbers, options), is_away: false)
+    })
     :list => commands.list(storage.load(folder))
     :ballots(judges, options) => storage.change(folder, (edit class) => {
       rounds.ballots(edit class, attendance_of(judges, options), options.each)
@@ -192,8 +202,10 @@ spec fn reassigns_as_told(command: Command, was: Class, now: Class) -> Bool {
 
 spec fn marks_as_told(command: Command, was: Class, now: Class) -> Bool {
   match command {
-    :away(numbers, _) => commands.sets_marks(was.paintings, now.paintings, numbers, is_away: true)
-    :back(numbers, _) => commands.sets_marks(was.paintings, now.paintings, numbers, is_away: false)
+    :away(numbers, options) =>
+      commands.sets_marks(was.paintings, now.paintings, to_mark(numbers, options), is_away: true)
+    :back(numbers, options) =>
+      commands.sets_marks(was.paintings, now.paintings, to_mark(numbers, options), is_away: false)
     else => keeps_marks(was.paintings, now.paintings)
   }
 }
