@@ -1,6 +1,9 @@
 // All that's remembered about a class from week to week.
+part class_file
+
 import json { Json }
 import ./names { Name }
+import ./refusals { Refusal }
 
 // A student's position in `Class.students`.
 pub type StudentId = Int
@@ -136,93 +139,6 @@ spec fn holds_title_of(other: Painting, painting: Painting) -> Bool {
   not other.is_withdrawn
     and other.painter == painting.painter
     and names.key(other.title) == names.key(painting.title)
-}
-
-pub Class is Json { is_saved = true }
-
-// What a file holds, before it has been checked against the rules.
-pub data SavedClass {
-  students: List<Student> = [],
-  paintings: List<Painting> = [],
-  ballots: List<Ballot> = [],
-}
-
-pub Class is StandIn {
-  rejection = "has the same name twice, or a painting or a ballot that the rules don't allow"
-
-  fn stand_in(self) -> SavedClass {
-    SavedClass { students: @students, paintings: @paintings, ballots: @ballots }
-  }
-
-  fn from_stand_in(take saved: SavedClass) -> Class? {
-    SavedClass { students, paintings, ballots } = take saved
-    is_valid = are_distinct(students.map(student => names.key(student.name)))
-      and are_distinct(ballots.map(ballot => ballot.question))
-      and paintings.all(painting => 0 <= painting.painter < students.size)
-      and ballots.all(ballot => {
-        Question { high, judge, .. } = ballot.question
-        0 <= judge < students.size
-          and high <= paintings.size
-          and ballot.is_void == is_on_own_painting(paintings, ballot.question)
-          and (not ballot.is_void or ballot.choice is none)
-      })
-
-    if is_valid { Class { students, paintings, ballots } } else { none }
-  }
-}
-
-fn is_on_own_painting(paintings: [Painting], question: Question) -> Bool {
-  paintings[question.low - 1].painter == question.judge
-    or paintings[question.high - 1].painter == question.judge
-}
-
-fn are_distinct<T: Key + Copy>(items: [T]) -> Bool {
-  claim result == items.all_distinct(item => item)
-
-  Set.of(items).size == items.size
-}
-
-// Checking a file never refuses or alters a class that the program saved.
-pub proof fn reads_back(class: Class) { claim Class.from_stand_in(class.stand_in()) == class }
-
-pub type Refusal =
-  | unknown_student(Text)
-  | unknown_painting(PaintingNumber)
-  | withdrawn_painting(PaintingNumber)
-  | title_taken(PaintingNumber)
-  | voted_on(student: Text, painting: PaintingNumber, ballots: List<BallotNumber>)
-  | unknown_ballot(BallotNumber)
-  | void_ballot(BallotNumber)
-  | not_on_ballot(ballot: BallotNumber, painting: PaintingNumber)
-  | answered_otherwise(BallotNumber)
-  | given_twice(BallotNumber)
-  | nothing_to_ask
-  | nothing_here_to_ask
-
-pub Refusal is Shown {
-  fn text(self) -> Text {
-    match self {
-      :unknown_student(name) => "{name} hasn't joined the class"
-      :unknown_painting(painting) => "there's no painting No. {painting}"
-      :withdrawn_painting(painting) => "No. {painting} is withdrawn"
-      :title_taken(painting) =>
-        "No. {painting} is entered with the same painter and title, so withdraw that first"
-      :voted_on(student, painting, ballots) =>
-        "{student} has voted on No. {painting}, and nobody may judge their own painting, so first "
-          + "erase {ballots.map(ballot => "ballot {ballot}").join(" and ")}"
-      :unknown_ballot(ballot) => "there's no ballot {ballot}"
-      :void_ballot(ballot) =>
-        "ballot {ballot} has a painting that's now its judge's, so leave it out"
-      :not_on_ballot(ballot, painting) => "No. {painting} isn't on ballot {ballot}"
-      :answered_otherwise(ballot) =>
-        "ballot {ballot} has another choice already, so erase that first"
-      :given_twice(ballot) => "ballot {ballot} is given twice, with different choices"
-      :nothing_to_ask =>
-        "these judges have no pair left to compare: enter more paintings, or have a guest join"
-      :nothing_here_to_ask => "these judges have no pair left among the paintings that are here: "
-        + "run `exhibit bring` to see what's needed from home"
-    }
-  }
 }
 
 pub fn Class.new() -> Class { Class {} }
@@ -474,6 +390,11 @@ pub fn Question.is_about(self, painting: PaintingNumber) -> Bool {
 
 pub fn Class.may_judge(self, judge: StudentId, painting: PaintingNumber) -> Bool {
   @paintings[painting - 1].painter != judge
+}
+
+fn is_on_own_painting(paintings: [Painting], question: Question) -> Bool {
+  paintings[question.low - 1].painter == question.judge
+    or paintings[question.high - 1].painter == question.judge
 }
 
 // Returns the number of the ballot that asks this question. A question that has been asked before

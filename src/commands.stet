@@ -1,9 +1,8 @@
 // What each command does to a class, and the text that it prints. Nothing here uses a port.
 // `ballots` and `bring` are in rounds.stet.
-import ./class {
-  Ballot, BallotNumber, Class, Painting, PaintingNumber, Question, Refusal, keeps_marks,
-}
+import ./class { Ballot, BallotNumber, Class, Painting, PaintingNumber, Question, keeps_marks }
 import ./names { Name }
+import ./refusals { Refusal }
 import ./selection
 
 // A returned ballot, as the organizer types it: 17=4 says that No. 4 was circled on ballot 17.

@@ -3,12 +3,12 @@ import cli
 import io
 import system
 import ./class {
-  Class, Refusal, keeps_marks, keeps_names, keeps_painters, keeps_questions, keeps_titles,
-  sets_painter,
+  Class, keeps_marks, keeps_names, keeps_painters, keeps_questions, keeps_titles, sets_painter,
 }
 import ./commands { ToMark }
 import ./names { Name }
 import ./panels { Attendance }
+import ./refusals { Refusal }
 import ./rounds
 import ./selection
 import ./slips

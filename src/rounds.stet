@@ -1,12 +1,13 @@
 // The two commands that prepare a round of judging: `ballots` prints its slips, and `bring` lists
 // the paintings that those need from home.
 import ./class {
-  BallotNumber, Class, Painting, PaintingNumber, Question, Refusal, differ_only_in_marks,
-  is_askable, is_open,
+  BallotNumber, Class, Painting, PaintingNumber, Question, differ_only_in_marks, is_askable,
+  is_open,
 }
 import ./panels { Attendance, Panel }
 import ./planner
 import ./ratings
+import ./refusals { Refusal }
 import ./selection
 import ./slips
 
