@@ -201,14 +201,26 @@ fn Class.find_entry(self, painter: StudentId, title: Str) -> PaintingNumber? {
   index + 1
 }
 
+// Returns the position in `paintings` for a number that the organizer typed.
+fn Class.index_of(self, number: PaintingNumber) -> Int {
+  if not (1 <= number <= @paintings.size) { fail Refusal.unknown_painting(number) }
+  number - 1
+}
+
+fn Class.index_of_entered(self, number: PaintingNumber) -> Int {
+  index = @index_of(number)
+  if @paintings[index].is_withdrawn { fail Refusal.withdrawn_painting(number) }
+  index
+}
+
 pub fn Class.withdraw(edit self, number: PaintingNumber) {
   claim succeeds == (1 <= number <= @paintings.size)
   claim every index, painting in old @paintings {
     @paintings[index].is_withdrawn == (painting.is_withdrawn or index + 1 == number)
   }
 
-  if not (1 <= number <= @paintings.size) { fail Refusal.unknown_painting(number) }
-  @paintings[number - 1].is_withdrawn = true
+  index = @index_of(number)
+  @paintings[index].is_withdrawn = true
 }
 
 // Puts a withdrawn painting back. Its ballots were kept, so its votes count again.
@@ -228,10 +240,10 @@ pub fn Class.restore(edit self, number: PaintingNumber) {
     holds_title_of(@paintings[other - 1], @paintings[number - 1])
   }
 
-  if not (1 <= number <= @paintings.size) { fail Refusal.unknown_painting(number) }
-  Painting { painter, title, is_withdrawn, .. } = @paintings[number - 1]
+  index = @index_of(number)
+  Painting { painter, title, is_withdrawn, .. } = @paintings[index]
   if is_withdrawn and @find_entry(painter, title) is some(other) { fail Refusal.title_taken(other) }
-  @paintings[number - 1].is_withdrawn = false
+  @paintings[index].is_withdrawn = false
 }
 
 // Withdrawing a painting and at once restoring it leaves the class as it was. This is only for its
@@ -261,9 +273,8 @@ pub fn Class.reassign(edit self, number: PaintingNumber, student: Str) {
   // No painting gains or loses a vote by it.
   claim @votes() == (old self).votes()
 
-  if not (1 <= number <= @paintings.size) { fail Refusal.unknown_painting(number) }
-  painting = @paintings[number - 1]
-  if painting.is_withdrawn { fail Refusal.withdrawn_painting(number) }
+  index = @index_of_entered(number)
+  painting = @paintings[index]
   painter = @student_named(student)
   if painter == painting.painter { return }
   if @find_entry(painter, painting.title) is some(other) { fail Refusal.title_taken(other) }
@@ -272,7 +283,7 @@ pub fn Class.reassign(edit self, number: PaintingNumber, student: Str) {
     fail Refusal.voted_on(@students[painter].name, number, answered)
   }
 
-  @paintings[number - 1].painter = painter
+  @paintings[index].painter = painter
   for edit ballot in @ballots {
     ballot.is_void = is_on_own_painting(@paintings, ballot.question)
   }
@@ -331,9 +342,8 @@ pub fn Class.mark(edit self, number: PaintingNumber, is_away: Bool) {
       == if succeeds and index + 1 == number { is_away } else { painting.is_away }
   }
 
-  if not (1 <= number <= @paintings.size) { fail Refusal.unknown_painting(number) }
-  if @paintings[number - 1].is_withdrawn { fail Refusal.withdrawn_painting(number) }
-  @paintings[number - 1].is_away = is_away
+  index = @index_of_entered(number)
+  @paintings[index].is_away = is_away
 }
 
 pub fn Class.with_everything_here(self) -> Class {
