@@ -493,22 +493,6 @@ spec fn is_in_running(paintings: [Painting], number: PaintingNumber) -> Bool {
   paintings.get(number - 1) is some(painting) and not painting.is_withdrawn
 }
 
-// Whether an answer to this question is allowed, and would be a new vote.
-pub spec fn is_open(class: Class, question: Question) -> Bool {
-  (every number in [question.low, question.high] {
-    class.paintings.get(number - 1) is some(painting)
-      and not painting.is_withdrawn
-      and painting.painter != question.judge
-  }) and every ballot in class.ballots { ballot.question != question or ballot.choice is none }
-}
-
-// Whether this question is open, and both its paintings are in the room.
-pub spec fn is_askable(class: Class, question: Question) -> Bool {
-  is_open(class, question)
-    and not class.paintings[question.low - 1].is_away
-    and not class.paintings[question.high - 1].is_away
-}
-
 // Whether the judge chose `winner`, and the ballot's other painting is `loser`.
 spec fn says(ballot: Ballot, winner: PaintingNumber, loser: PaintingNumber) -> Bool {
   ballot.choice == winner

@@ -1,11 +1,8 @@
 // The two commands that prepare a round of judging: `ballots` prints its slips, and `bring` lists
 // the paintings that those need from home.
-import ./class {
-  BallotNumber, Class, Painting, PaintingNumber, Question, differ_only_in_marks, is_askable,
-  is_open,
-}
+import ./class { BallotNumber, Class, Painting, PaintingNumber, Question, differ_only_in_marks }
 import ./panels { Attendance, Panel }
-import ./planner
+import ./planner { is_askable, is_open }
 import ./ratings
 import ./refusals { Refusal }
 import ./selection

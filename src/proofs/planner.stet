@@ -1,5 +1,84 @@
-// Terms that only the planner's own proofs use.
+// The terms that the planner's claims are stated in, and its lemmas.
 part of planner
+
+// ---- What a plan promises ----
+
+// Whether an answer to this question is allowed, and would be a new vote.
+pub spec fn is_open(class: Class, question: Question) -> Bool {
+  (every number in [question.low, question.high] {
+    class.paintings.get(number - 1) is some(painting)
+      and not painting.is_withdrawn
+      and painting.painter != question.judge
+  }) and every ballot in class.ballots { ballot.question != question or ballot.choice is none }
+}
+
+// Whether this question is open, and both its paintings are in the room.
+pub spec fn is_askable(class: Class, question: Question) -> Bool {
+  is_open(class, question)
+    and not class.paintings[question.low - 1].is_away
+    and not class.paintings[question.high - 1].is_away
+}
+
+spec fn is_about_unheard(votes: [Vote], awaited: [PaintingNumber], question: Question) -> Bool {
+  lacks_votes(votes, awaited, question.low) or lacks_votes(votes, awaited, question.high)
+}
+
+spec fn lacks_votes(votes: [Vote], awaited: [PaintingNumber], number: PaintingNumber) -> Bool {
+  awaited.has(number) or not had_four_votes(votes, number)
+}
+
+spec fn asks_about_unheard(
+  votes: [Vote],
+  awaited: [PaintingNumber],
+  questions: [Question],
+) -> Bool {
+  any question in questions { is_about_unheard(votes, awaited, question) }
+}
+
+// Whether these questions ask about a painting that lacks votes, or else the judges have run out of
+// pairs on one that's awaited, counting the paintings that are away.
+pub spec fn works_on(
+  class: Class,
+  awaited: [PaintingNumber],
+  judges: [StudentId],
+  questions: [Question],
+) -> Bool {
+  asks_about_unheard(class.votes(), awaited, questions) or any number in awaited {
+    every left: Question {
+      not (judges.has(left.judge)
+        and is_open(class, left)
+        and (left.low == number or left.high == number))
+    }
+  }
+}
+
+// A selection that waits is being worked on, if the paintings in the plan for a full room are here.
+pub proof fn waiting_is_worked_on(class: Class, full_room: Class, panel: Panel) {
+  require panel.per_judge >= 1, differ_only_in_marks(class, full_room)
+  require every painting in full_room.paintings { not painting.is_away }
+
+  spec votes = class.votes()
+  spec hanging = selection.leaders(class, ratings.estimate(class.paintings.size, votes))
+  claim if plan(full_room, panel) returns wished
+      and (every question in wished { is_askable(class, question) })
+      and plan(class, panel) returns questions
+      and selection.select(class) fails _
+      and selection.awaited(class, hanging) returns awaited
+      and selection.awaited(full_room, hanging) returns _ {
+    works_on(class, awaited, panel.judges, questions)
+  } by {
+    selection.same_standing(class, full_room)
+    spec waiting = selection.awaited(class, hanging)
+    spec waiting_there = selection.awaited(full_room, hanging)
+    prove waiting.size > 0 and waiting.has(waiting[0])
+    prove every left: Question { is_open(class, left) == is_askable(full_room, left) }
+    prove if asks_about_unheard(votes, waiting_there, plan(full_room, panel)) {
+      asks_about_unheard(votes, waiting, plan(class, panel))
+    }
+  }
+}
+
+// ---- Terms for a round that's being planned ----
 
 spec fn are_numbered(prospects: [Prospect]) -> Bool {
   prospects.all_distinct(prospect => prospect.number)
