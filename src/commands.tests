@@ -4,7 +4,6 @@
 import random
 import ./classes { class_of, everyone, hand_over, numbers, vote_in_order }
 import ./panels { Attendance }
-import ./ratings
 import ./rounds { ballots, bring }
 import ./sheets { Line, lines_on }
 import ./simulations { Simulation, play_until_selection }
@@ -121,8 +120,7 @@ fn Evening.round(edit self) { @hand_in(@one_sheet()) }
 fn has_run_out_of_pairs(class: Class) -> Bool {
   votes = class.votes()
   entered = class.entered()
-  hanging = selection.leaders(class, ratings.estimate(class.paintings.size, votes))
-  awaited = selection.awaited(class, hanging)
+  awaited = selection.awaited(class, selection.current_leaders(class))
   entered.any(number => {
     count = votes.count(vote => vote.winner == number or vote.loser == number)
     painter = class.paintings[number - 1].painter

@@ -12,7 +12,7 @@ import ./class { Ballot, Class, PaintingNumber, Question, StudentId, Vote, diffe
 import ./defeats
 import ./panels { Panel }
 import ./ratings { Rating }
-import ./selection { had_four_votes }
+import ./selection { current_leaders, had_four_votes }
 
 // A painting that's in the running.
 type Prospect {
@@ -66,10 +66,7 @@ pub fn plan(class: Class, panel: Panel) -> List<Question> {
   // No round is wasted while the selection waits. It asks about a painting that's awaited or lacks
   // four votes, unless these judges have no pair left on one among the paintings that are here.
   spec votes = class.votes()
-  spec awaited = selection.awaited(
-    class,
-    selection.leaders(class, ratings.estimate(class.paintings.size, votes)),
-  )
+  spec awaited = selection.awaited(class, current_leaders(class))
   claim every left: Question {
     if panel.per_judge >= 1
         and panel.judges.has(left.judge)
@@ -139,18 +136,11 @@ pub fn plan(class: Class, panel: Panel) -> List<Question> {
 
 fn prospects(class: Class) -> List<Prospect> {
   claim are_entries(class, result)
-  claim wants_hearings(
-    class.votes(),
-    selection.awaited(
-      class,
-      selection.leaders(class, ratings.estimate(class.paintings.size, class.votes())),
-    ),
-    result,
-  )
+  claim wants_hearings(class.votes(), selection.awaited(class, current_leaders(class)), result)
 
   votes = class.votes()
   rated = ratings.estimate(class.paintings.size, votes)
-  hanging = selection.leaders(class, rated)
+  hanging = selection.leaders(class, rated)  // These are the current leaders, without a second fit.
   awaited = selection.awaited(class, hanging)
   lost_to = defeats.of(votes)
   entered = class.entered()

@@ -3,7 +3,6 @@
 import ./class { BallotNumber, Class, Painting, PaintingNumber, Question, differ_only_in_marks }
 import ./panels { Attendance, Panel }
 import ./planner { is_askable, is_open }
-import ./ratings
 import ./refusals { Refusal }
 import ./selection
 import ./slips
@@ -158,7 +157,7 @@ spec fn request_for(class: Class, number: PaintingNumber) -> [u8] {
 pub proof fn bringing_is_enough(was: Class, now: Class, panel: Panel) {
   require panel.per_judge >= 1, differ_only_in_marks(was, now)
 
-  spec hanging = selection.leaders(now, ratings.estimate(now.paintings.size, now.votes()))
+  spec hanging = selection.current_leaders(now)
   claim if was.with_everything_here() returns full_room
       and planner.plan(full_room, panel) returns wished
       and to_bring(was, wished) returns asked

@@ -39,7 +39,7 @@ pub fn select(class: Class) -> List<PaintingNumber> {
 
   // No painting wins or loses a place for lack of votes, and that's the only reason to wait.
   spec votes = class.votes()
-  spec leading = leaders(class, ratings.estimate(class.paintings.size, votes))
+  spec leading = current_leaders(class)
   claim if succeeds { result == leading }
   claim succeeds == awaited(class, leading).is_empty()
   claim succeeds == every number in class.entered() {
@@ -51,7 +51,7 @@ pub fn select(class: Class) -> List<PaintingNumber> {
     }
   }
 
-  hanging = leaders(class, ratings.estimate(class.paintings.size, class.votes()))
+  hanging = current_leaders(class)
   painting_count = awaited(class, hanging).size
   if painting_count > 0 {
     fail NeedsVotes { painting_count, is_any_away: class.away_count() > 0 }
@@ -81,7 +81,7 @@ pub proof fn marks_decide_nothing(a: Class, b: Class) {
 
   claim if select(a) returns _ and select(b) fails _ { false } by {
     same_standing(a, b)
-    spec waiting = awaited(b, leaders(b, ratings.estimate(b.paintings.size, b.votes())))
+    spec waiting = awaited(b, current_leaders(b))
     prove waiting.size > 0 and waiting.has(waiting[0])
   }
 }
@@ -156,6 +156,15 @@ fn is_heard(votes: [Vote], number: PaintingNumber) -> Bool {
 
 pub fn vote_count(votes: [Vote], number: PaintingNumber) -> Int {
   votes.count(vote => vote.winner == number or vote.loser == number)
+}
+
+// Returns the paintings that would hang on today's votes, if the selection didn't wait for any.
+pub fn current_leaders(class: Class) -> List<PaintingNumber> {
+  // `select` and its claims both call this, so it needs a claim of its own.
+  claim result == leaders(class, ratings.estimate(class.paintings.size, class.votes()))
+
+  rated = ratings.estimate(class.paintings.size, class.votes())
+  leaders(class, rated)
 }
 
 // Returns the paintings that would hang on these ratings, in the order of their numbers.

@@ -150,7 +150,7 @@ test "a leader waits for its four votes just when it wouldn't hang if it were ra
 
   for number in rng.sample(class.entered(), withdrawals) { class.withdraw(number) }
   votes = class.votes()
-  hanging = leaders(class, ratings.estimate(class.paintings.size, votes))
+  hanging = current_leaders(class)
   waiting = awaited(class, hanging)
   for number in hanging {
     count = votes.count(cast => cast.winner == number or cast.loser == number)

@@ -58,7 +58,7 @@ fn Term.deserving(self) -> List<PaintingNumber> {
 
 // How many of the paintings that should hang wouldn't.
 fn Term.mistakes(self) -> Int {
-  found = selection.leaders(@class, ratings.estimate(@merits.size, @class.votes()))
+  found = selection.current_leaders(@class)
   @deserving().count(number => not found.has(number))
 }
 

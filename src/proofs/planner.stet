@@ -58,7 +58,7 @@ pub proof fn waiting_is_worked_on(class: Class, full_room: Class, panel: Panel) 
   require every painting in full_room.paintings { not painting.is_away }
 
   spec votes = class.votes()
-  spec hanging = selection.leaders(class, ratings.estimate(class.paintings.size, votes))
+  spec hanging = current_leaders(class)
   claim if plan(full_room, panel) returns wished
       and (every question in wished { is_askable(class, question) })
       and plan(class, panel) returns questions

@@ -39,16 +39,14 @@ proof fn same_size(found: Set<StudentId>, listed: [StudentId]) {
 pub proof fn same_standing(a: Class, b: Class) {
   require differ_only_in_marks(a, b)
   claim a.entered() == b.entered() and a.votes() == b.votes()
-
-  spec rated = ratings.estimate(a.paintings.size, a.votes())
-  claim leaders(a, rated) == leaders(b, rated)
-  claim if awaited(a, leaders(a, rated)) returns in_a
-      and awaited(b, leaders(b, rated)) returns in_b {
+  claim current_leaders(a) == current_leaders(b)
+  claim if awaited(a, current_leaders(a)) returns in_a
+      and awaited(b, current_leaders(b)) returns in_b {
     every number: Int { in_a.has(number) == in_b.has(number) }
   }
 
   same_votes(a, b)
-  same_awaited(a, b, leaders(a, rated))
+  same_awaited(a, b, current_leaders(a))
 }
 
 proof fn same_votes(a: Class, b: Class) {
