@@ -153,7 +153,7 @@ spec fn request_for(class: Class, number: PaintingNumber) -> [u8] {
 }
 
 // If the class brings what it's asked to, and takes nothing else home, then the next round works on
-// a selection that waits.
+// a selection that waits. The last condition is there for `waiting_is_worked_on`, which says why.
 pub proof fn bringing_is_enough(was: Class, now: Class, panel: Panel) {
   require panel.per_judge >= 1, differ_only_in_marks(was, now)
 

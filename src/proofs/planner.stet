@@ -53,6 +53,10 @@ pub spec fn works_on(
 }
 
 // A selection that waits is being worked on, if the paintings in the plan for a full room are here.
+//
+// The last condition is only that `awaited` returns for the full room, which isn't proved of any
+// class. What `plan` claims of that room and what `same_standing` says both depend on that call,
+// and a lemma may suppose only of its own calls that they return.
 pub proof fn waiting_is_worked_on(class: Class, full_room: Class, panel: Panel) {
   require panel.per_judge >= 1, differ_only_in_marks(class, full_room)
   require every painting in full_room.paintings { not painting.is_away }
