@@ -47,8 +47,7 @@ const greatest_doubt = 0.5
 const extra_votes = 2
 
 // Returns `per_judge` questions for each judge, or as many as they have left among the paintings
-// that are here. Judges who are named may be only part of the evening's round, so their questions
-// allow for the ballots that the others have out.
+// that are here.
 pub fn plan(class: Class, panel: Panel) -> List<Question> {
   claim every question in result {
     panel.judges.has(question.judge) and is_askable(class, question)
@@ -76,6 +75,22 @@ pub fn plan(class: Class, panel: Panel) -> List<Question> {
     }
   }
 
+  var round = Round.new(class, panel)
+
+  // Ties are broken in a different order each week, so that no number or judge always goes first.
+  var rng = random.new(round.asked.size), judges = copy panel.judges
+  rng.shuffle(edit round.prospects)
+  rng.shuffle(edit judges)
+
+  proof round_stands_for(class, votes, awaited, round)
+  round.deal(judges, panel.per_judge)
+}
+
+// Starts a round from the ballots that have come back. Judges who are named may be only part of the
+// evening's round, so theirs also allows for the ballots that the others have out.
+fn Round.new(class: Class, panel: Panel) -> Round {
+  claim is_start_for(class, class.votes(), selection.awaited(class, current_leaders(class)), result)
+
   var round = Round { prospects: prospects(class), asked: Set(), meetings: Map() }
   spec listed = round.prospects
   for at, ballot in class.ballots {
@@ -88,44 +103,32 @@ pub fn plan(class: Class, panel: Panel) -> List<Question> {
   }
 
   if panel.are_named { round.allow_for_others(class.ballots, panel.judges) }
+  round
+}
 
-  // Ties are broken in a different order each week, so that no number or judge always goes first.
-  var rng = random.new(round.asked.size), waiting = copy panel.judges
-  rng.shuffle(edit round.prospects)
-  rng.shuffle(edit waiting)
+// Gives the judges a question each in turn, so that a newcomer's votes come from different people.
+// A judge who has no pair left drops out.
+fn Round.deal(edit self, judges: [StudentId], per_judge: Int) -> List<Question> {
+  proved require are_numbered(@prospects)
+  claim are_allowed(old self, judges, result)
+  claim per_judge < 1 or every judge in judges { is_served(old self, result, judge) }
 
-  // Judges take turns, so that a newcomer's votes come from different people.
-  var questions = List<Question>()
-  for turn in 0..panel.per_judge {
-    invariant is_sound(class, panel.judges, round, questions)
-    invariant asks_about_unheard(votes, awaited, questions)
-      or wants_hearings(votes, awaited, round.prospects)
-    invariant asks_about_unheard(votes, awaited, questions) or every judge in panel.judges {
-      (turn == 0 and waiting.has(judge)) or cannot_help(class, votes, awaited, judge)
-    }
-
-    invariant every judge in waiting { panel.judges.has(judge) }
-    invariant every judge in panel.judges {
-      (turn == 0 and waiting.has(judge)) or is_served(class, questions, judge)
+  var questions = List<Question>(), waiting = copy judges
+  for turn in 0..per_judge {
+    invariant is_partly_dealt(old self, self, judges, waiting, questions)
+    invariant every judge in judges {
+      (turn == 0 and waiting.has(judge)) or is_served(old self, questions, judge)
     }
 
     if waiting.is_empty() { break }
     in_turn = replace(edit waiting, [])
     for at, judge in in_turn {
-      invariant is_sound(class, panel.judges, round, questions)
-      invariant asks_about_unheard(votes, awaited, questions)
-        or wants_hearings(votes, awaited, round.prospects)
-      invariant asks_about_unheard(votes, awaited, questions) or every other in panel.judges {
-        in_turn[at..].has(other) or cannot_help(class, votes, awaited, other)
+      invariant is_partly_dealt(old self, self, judges, waiting, questions)
+      invariant every other in judges {
+        in_turn[at..].has(other) or is_served(old self, questions, other)
       }
 
-      invariant every other in waiting { panel.judges.has(other) }
-      invariant every other in panel.judges {
-        in_turn[at..].has(other) or is_served(class, questions, other)
-      }
-
-      proof askable_questions_remain(class, panel.judges, round, questions, votes, awaited, judge)
-      question = round.ask(judge) else continue
+      question = @ask(judge) else continue
       questions.push(question)
       waiting.push(judge)
     }
@@ -219,12 +222,7 @@ fn is_foregone(a: Prospect, b: Prospect) -> Bool {
 // Plans this judge's next question, or returns none if they have had every pair that's here.
 fn Round.ask(edit self, judge: StudentId) -> Question? {
   proved require are_numbered(@prospects)
-  claim @prospects.size == old @prospects.size and every i, was in old @prospects {
-    @prospects[i].number == was.number
-      and @prospects[i].painter == was.painter
-      and @prospects[i].is_away == was.is_away
-  }
-
+  claim are_same_paintings(old @prospects, @prospects)
   claim every question: Question {
     @asked.has(question) == ((old @asked).has(question) or result == question)
   }
@@ -244,7 +242,7 @@ fn Round.ask(edit self, judge: StudentId) -> Question? {
   }
 
   claim if result is none or (result is some(chosen) and not is_wanted(old @prospects, chosen)) {
-    every i, was in old @prospects { @prospects[i].votes_wanted == was.votes_wanted }
+    differ_only_in_ratings(old @prospects, @prospects)
   }
 
   (subject, partner) = try @best_pair(judge)

@@ -102,33 +102,31 @@ spec fn are_entries(class: Class, prospects: [Prospect]) -> Bool {
     }
 }
 
-// Whether these are the same paintings, with the same painters, marks and wants.
-spec fn differ_only_in_ratings(was: [Prospect], now: [Prospect]) -> Bool {
+// Whether these are the same paintings, with the same painters and marks.
+spec fn are_same_paintings(was: [Prospect], now: [Prospect]) -> Bool {
   was.size == now.size and every i, prospect in was {
     now[i].number == prospect.number
       and now[i].painter == prospect.painter
       and now[i].is_away == prospect.is_away
-      and now[i].votes_wanted == prospect.votes_wanted
   }
 }
 
-// What holds between one question and the next.
-spec fn is_sound(class: Class, judges: [StudentId], round: Round, planned: [Question]) -> Bool {
+spec fn differ_only_in_ratings(was: [Prospect], now: [Prospect]) -> Bool {
+  are_same_paintings(was, now)
+    and every i, prospect in was { now[i].votes_wanted == prospect.votes_wanted }
+}
+
+// Whether this is a round for this class, with nothing planned yet.
+spec fn is_start_for(class: Class, votes: [Vote], awaited: [PaintingNumber], round: Round) -> Bool {
   are_entries(class, round.prospects)
-    and planned.all_distinct(question => question)
-    and (every question in planned { judges.has(question.judge) and is_askable(class, question) })
+    and wants_hearings(votes, awaited, round.prospects)
     and every question: Question {
-      round.asked.has(question) == (planned.has(question) or is_answered(class.ballots, question))
+      round.asked.has(question) == is_answered(class.ballots, question)
     }
 }
 
 spec fn is_answered(ballots: [Ballot], question: Question) -> Bool {
   any ballot in ballots { ballot.question == question and ballot.choice is not none }
-}
-
-spec fn is_served(class: Class, planned: [Question], judge: StudentId) -> Bool {
-  (any question in planned { question.judge == judge })
-    or every left: Question { left.judge != judge or not is_askable(class, left) }
 }
 
 spec fn may_ask(round: Round, question: Question) -> Bool {
@@ -170,38 +168,51 @@ spec fn is_wanted(prospects: [Prospect], question: Question) -> Bool {
   }
 }
 
-spec fn cannot_help(
-  class: Class,
-  votes: [Vote],
-  awaited: [PaintingNumber],
-  judge: StudentId,
-) -> Bool {
-  every left: Question {
-    not (left.judge == judge and is_askable(class, left) and is_about_unheard(votes, awaited, left))
+// Lets `plan` restate, of the class, what `deal` claims of the round.
+proof fn round_stands_for(class: Class, votes: [Vote], awaited: [PaintingNumber], round: Round) {
+  require is_start_for(class, votes, awaited, round)
+  claim every question: Question { may_ask(round, question) == is_askable(class, question) }
+  claim every question: Question {
+    if may_ask(round, question) {
+      is_wanted(round.prospects, question) == is_about_unheard(votes, awaited, question)
+    }
   }
 }
 
-// Says in the round's terms what it takes for a judge to have been served, or to be of no help.
-proof fn askable_questions_remain(
-  class: Class,
-  judges: [StudentId],
-  round: Round,
-  planned: [Question],
-  votes: [Vote],
-  awaited: [PaintingNumber],
-  judge: StudentId,
-) {
-  require is_sound(class, judges, round, planned)
-  claim every left: Question {
-    if is_askable(class, left) and not planned.has(left) { may_ask(round, left) }
-  }
+// ---- Terms for dealing a round out, from where it stood at the `start` ----
 
-  claim is_served(class, planned, judge)
-    or any left: Question { left.judge == judge and may_ask(round, left) }
-  claim if wants_hearings(votes, awaited, round.prospects)
-      and not asks_about_unheard(votes, awaited, planned) {
-    cannot_help(class, votes, awaited, judge) or any left: Question {
-      left.judge == judge and may_ask(round, left) and is_wanted(round.prospects, left)
+spec fn are_allowed(start: Round, judges: [StudentId], dealt: [Question]) -> Bool {
+  dealt.all_distinct(question => question)
+    and every question in dealt { judges.has(question.judge) and may_ask(start, question) }
+}
+
+spec fn has_wanted(start: Round, dealt: [Question]) -> Bool {
+  any question in dealt { is_wanted(start.prospects, question) }
+}
+
+// If this judge had a pair left, they've been asked something. If that was on a painting that wants
+// votes, someone has been asked about such a painting.
+spec fn is_served(start: Round, dealt: [Question], judge: StudentId) -> Bool {
+  ((any question in dealt { question.judge == judge })
+      or every left: Question { left.judge != judge or not may_ask(start, left) })
+    and (has_wanted(start, dealt) or every left: Question {
+      not (left.judge == judge and may_ask(start, left) and is_wanted(start.prospects, left))
+    })
+}
+
+// What holds between one question and the next.
+spec fn is_partly_dealt(
+  start: Round,
+  now: Round,
+  judges: [StudentId],
+  waiting: [StudentId],
+  dealt: [Question],
+) -> Bool {
+  are_allowed(start, judges, dealt)
+    and (every judge in waiting { judges.has(judge) })
+    and are_same_paintings(start.prospects, now.prospects)
+    and (has_wanted(start, dealt) or differ_only_in_ratings(start.prospects, now.prospects))
+    and every question: Question {
+      now.asked.has(question) == (start.asked.has(question) or dealt.has(question))
     }
-  }
 }
