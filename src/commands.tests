@@ -116,7 +116,7 @@ fn Evening.hand_in(edit self, lines: [Line]) {
 
 fn Evening.round(edit self) { @hand_in(@one_sheet()) }
 
-// Whether some painting still lacks votes, and nobody can give it another.
+// Whether some painting is unsettled or unbeaten, and nobody can give it another vote.
 fn has_run_out_of_pairs(class: Class) -> Bool {
   votes = class.votes()
   entered = class.entered()

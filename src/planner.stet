@@ -22,7 +22,7 @@ type Prospect {
   rating: Rating,
   hangs: Bool,          // on the votes so far
   painter_places: Int,  // how many of its painter's paintings hang
-  votes_wanted: Int,    // how many more it needs for a fair hearing
+  votes_wanted: Int,    // how many more this round should give it, if it's unsettled
   doubt: F64 = 0.0,     // the chance that it's on the wrong side of the cutoff
 
   // These are only for a painting that's still awaited after its first four votes.
@@ -40,7 +40,7 @@ type Round {
 // Even a safe painting is worth an occasional vote, since later entries may move the cutoff.
 const least_doubt = 0.01
 
-// A painting that needs a hearing is treated as a toss-up.
+// A painting that wants votes is treated as a toss-up.
 const greatest_doubt = 0.5
 
 // The votes that a round gives to a painting that's still awaited after its first four.
@@ -70,8 +70,8 @@ pub fn plan(class: Class, panel: Panel) -> List<Question> {
     if panel.per_judge >= 1
         and panel.judges.has(left.judge)
         and is_askable(class, left)
-        and is_about_unheard(votes, awaited, left) {
-      asks_about_unheard(votes, awaited, result)
+        and is_about_unsettled(votes, awaited, left) {
+      asks_about_unsettled(votes, awaited, result)
     }
   }
 
@@ -139,7 +139,11 @@ fn Round.deal(edit self, judges: [StudentId], per_judge: Int) -> List<Question> 
 
 fn prospects(class: Class) -> List<Prospect> {
   claim are_entries(class, result)
-  claim wants_hearings(class.votes(), selection.awaited(class, current_leaders(class)), result)
+  claim wants_just_unsettled(
+    class.votes(),
+    selection.awaited(class, current_leaders(class)),
+    result,
+  )
 
   votes = class.votes()
   rated = ratings.estimate(class.paintings.size, votes)
@@ -294,7 +298,7 @@ fn Round.count_on_answer(edit self, a: Int, b: Int) {
 }
 
 // Returns two positions in `prospects`. Where there's a choice, a judge sees a painting only once
-// in a round, unless it still needs a hearing.
+// in a round, unless it still wants votes.
 fn Round.best_pair(self, judge: StudentId) -> (Int, Int)? {
   proved require are_numbered(@prospects)
   claim if result is some((subject, partner)) { may_pair(self, judge, subject, partner) }

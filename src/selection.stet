@@ -10,7 +10,7 @@ pub const places = 20
 // A painting can't be left out, or take a place from another, on fewer votes than this.
 pub const min_votes = 4
 
-// Some paintings haven't had a fair hearing. Naming them would give away their rank.
+// Some paintings are awaited. Naming them would give away their rank.
 pub data NeedsVotes {
   painting_count: Int,
   is_any_away: Bool,  // among all that are entered, so that it doesn't hint at which wait
@@ -46,7 +46,7 @@ pub fn select(class: Class) -> List<PaintingNumber> {
     if leading.has(number) {
       had_four_votes(votes, number) or is_sure_of_place(class, number)
     } else {
-      had_hearing(votes, number)
+      had_four_votes_and_a_loss(votes, number)
         and is_crowded_out(class, betters(defeats.of(votes), number), number)
     }
   }
@@ -96,7 +96,8 @@ pub fn awaited(class: Class, hanging: [PaintingNumber]) -> List<PaintingNumber> 
     if hanging.has(number) {
       vote_count(votes, number) < min_votes and not is_sure_of_place(class, number)
     } else {
-      not (is_heard(votes, number) and is_crowded_out(class, betters(lost_to, number), number))
+      not (has_min_votes_and_a_loss(votes, number)
+        and is_crowded_out(class, betters(lost_to, number), number))
     }
   })
 }
@@ -150,7 +151,7 @@ fn entrant_count(class: Class) -> Int {
   painters.size
 }
 
-fn is_heard(votes: [Vote], number: PaintingNumber) -> Bool {
+fn has_min_votes_and_a_loss(votes: [Vote], number: PaintingNumber) -> Bool {
   vote_count(votes, number) >= min_votes and votes.any(vote => vote.loser == number)
 }
 
@@ -211,7 +212,7 @@ fn allot(painters: [StudentId], ranked: [PaintingNumber]) -> List<PaintingNumber
   queue
 }
 
-spec fn had_hearing(votes: [Vote], number: PaintingNumber) -> Bool {
+spec fn had_four_votes_and_a_loss(votes: [Vote], number: PaintingNumber) -> Bool {
   had_four_votes(votes, number) and any vote in votes { vote.loser == number }
 }
 

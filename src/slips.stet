@@ -8,36 +8,36 @@ const numbers_per_line = 10
 pub fn sheet(class: Class, judges: [StudentId], ballots: [BallotNumber]) -> Text {
   claim result == sheet_for(class, judges, ballots)
 
-  firsts = sides(class)
+  lefts = sides(class)
   var text = set_out(paintings_on(class, ballots)) + cut_line
-  for judge in judges { text.add(slip(class, firsts, judge, ballots)) }
+  for judge in judges { text.add(slip(class, lefts, judge, ballots)) }
   text
 }
 
-// Which of a ballot's two paintings is printed first.
-type First = older | newer
+// Which of a ballot's two paintings is printed on the left.
+type OnLeft = older | newer
 
-// People lean toward the first of two. So each ballot begins with the painting that's further
-// behind in first places, and where they're level, the older and the newer take turns. Only earlier
+// People lean toward the first of two. So the left goes to the painting that's further behind in
+// turns on the left, and where they're level, the older and the newer alternate. Only earlier
 // ballots count, and not their choices, so a ballot that's printed again reads as it did.
-fn sides(class: Class) -> List<First> {
+fn sides(class: Class) -> List<OnLeft> {
   claim result.size == class.ballots.size
 
-  // How many more times each painting has been first than second.
+  // How many more times each painting has been on the left than on the right.
   var leads = List.filled(class.paintings.size, 0)
-  var firsts = List<First>(), is_olders_turn = true
+  var lefts = List<OnLeft>(), is_olders_turn = true
   for ballot in class.ballots {
     Question { low, high, .. } = ballot.question
     is_level = leads[low - 1] == leads[high - 1]
-    is_older_first = if is_level { is_olders_turn } else { leads[low - 1] < leads[high - 1] }
+    is_older_left = if is_level { is_olders_turn } else { leads[low - 1] < leads[high - 1] }
     if is_level { is_olders_turn = not is_olders_turn }
 
-    leads[low - 1] += if is_older_first { 1 } else { -1 }
-    leads[high - 1] += if is_older_first { -1 } else { 1 }
-    firsts.push(if is_older_first { :older } else { :newer })
+    leads[low - 1] += if is_older_left { 1 } else { -1 }
+    leads[high - 1] += if is_older_left { -1 } else { 1 }
+    lefts.push(if is_older_left { :older } else { :newer })
   }
 
-  firsts
+  lefts
 }
 
 // Returns each painting on these ballots once, in the order of the numbers.
@@ -61,22 +61,22 @@ fn set_out(paintings: [PaintingNumber]) -> Text {
   text
 }
 
-fn slip(class: Class, firsts: [First], judge: StudentId, ballots: [BallotNumber]) -> Text {
-  claim result == slip_for(class, firsts, judge, ballots)
+fn slip(class: Class, lefts: [OnLeft], judge: StudentId, ballots: [BallotNumber]) -> Text {
+  claim result == slip_for(class, lefts, judge, ballots)
 
   theirs = ballots.filter(number => class.ballots[number - 1].question.judge == judge)
   if theirs.is_empty() { return "" }
   var lines = ""
-  for number in theirs { lines.add(line(class, firsts, number)) }
+  for number in theirs { lines.add(line(class, lefts, number)) }
   name = class.students[judge].name
   "\nFor {name}: which should hang? Circle one on each line.\n\n{lines}\n{cut_line}"
 }
 
-fn line(class: Class, firsts: [First], number: BallotNumber) -> Text {
-  claim result == line_for(class, firsts, number)
+fn line(class: Class, lefts: [OnLeft], number: BallotNumber) -> Text {
+  claim result == line_for(class, lefts, number)
 
   question = class.ballots[number - 1].question
-  (left, right) = if firsts[number - 1] == :older {
+  (left, right) = if lefts[number - 1] == :older {
     (question.low, question.high)
   } else {
     (question.high, question.low)
@@ -109,21 +109,21 @@ spec fn set_out_for(paintings: [PaintingNumber]) -> [u8] {
 }
 
 // Under a student's name are the ballots whose judge they are, and no others.
-spec fn slip_for(class: Class, firsts: [First], judge: StudentId, ballots: [BallotNumber]) -> [u8] {
+spec fn slip_for(class: Class, lefts: [OnLeft], judge: StudentId, ballots: [BallotNumber]) -> [u8] {
   student = class.students.get(judge) else return []
   theirs = ballots.filter(number => class.ballots.get(number - 1)?.question.judge == judge)
   if theirs.is_empty() { return [] }
   "\nFor {student.name}: which should hang? Circle one on each line.\n\n".bytes
-    + theirs.flat_map(number => line_for(class, firsts, number))
+    + theirs.flat_map(number => line_for(class, lefts, number))
     + "\n{cut_line}".bytes
 }
 
-// A line has a ballot's number and its two paintings, whichever of them is first.
-spec fn line_for(class: Class, firsts: [First], number: BallotNumber) -> [u8] {
+// A line has a ballot's number and its two paintings, whichever of them is on the left.
+spec fn line_for(class: Class, lefts: [OnLeft], number: BallotNumber) -> [u8] {
   ballot = class.ballots.get(number - 1) else return []
-  first = firsts.get(number - 1) else return []
-  left = if first == :older { ballot.question.low } else { ballot.question.high }
-  right = if first == :older { ballot.question.high } else { ballot.question.low }
+  on_left = lefts.get(number - 1) else return []
+  left = if on_left == :older { ballot.question.low } else { ballot.question.high }
+  right = if on_left == :older { ballot.question.high } else { ballot.question.low }
   "  Ballot ".bytes
     + "{number}:".bytes.pad_end(7, ' ')
     + " No. ".bytes

@@ -49,9 +49,9 @@ test "all through a term, each painting has come first on about half of its ball
     }
 
     for number in class.entered() {
-      firsts = printed.count((_, line) => line.left == number)
-      seconds = printed.count((_, line) => line.right == number)
-      expect (firsts - seconds).abs() <= greatest_lead
+      lefts = printed.count((_, line) => line.left == number)
+      rights = printed.count((_, line) => line.right == number)
+      expect (lefts - rights).abs() <= greatest_lead
     }
   }
 }
@@ -70,10 +70,10 @@ test "the newer of two paintings is first about half the time, even on its first
     }
   }
 
-  expect 45 <= percent_newer_first(lines) <= 55
-  expect 35 <= percent_newer_first(debuts) <= 65
+  expect 45 <= percent_newer_left(lines) <= 55
+  expect 35 <= percent_newer_left(debuts) <= 65
 }
 
-fn percent_newer_first(lines: [Line]) -> Int {
+fn percent_newer_left(lines: [Line]) -> Int {
   100 * lines.count(line => line.left > line.right) / lines.size
 }

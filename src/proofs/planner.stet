@@ -19,23 +19,25 @@ pub spec fn is_askable(class: Class, question: Question) -> Bool {
     and not class.paintings[question.high - 1].is_away
 }
 
-spec fn is_about_unheard(votes: [Vote], awaited: [PaintingNumber], question: Question) -> Bool {
-  lacks_votes(votes, awaited, question.low) or lacks_votes(votes, awaited, question.high)
-}
-
-spec fn lacks_votes(votes: [Vote], awaited: [PaintingNumber], number: PaintingNumber) -> Bool {
+// A painting is unsettled until it has had four votes, and for as long as the selection awaits it,
+// however many it has had.
+spec fn is_unsettled(votes: [Vote], awaited: [PaintingNumber], number: PaintingNumber) -> Bool {
   awaited.has(number) or not had_four_votes(votes, number)
 }
 
-spec fn asks_about_unheard(
+spec fn is_about_unsettled(votes: [Vote], awaited: [PaintingNumber], question: Question) -> Bool {
+  is_unsettled(votes, awaited, question.low) or is_unsettled(votes, awaited, question.high)
+}
+
+spec fn asks_about_unsettled(
   votes: [Vote],
   awaited: [PaintingNumber],
   questions: [Question],
 ) -> Bool {
-  any question in questions { is_about_unheard(votes, awaited, question) }
+  any question in questions { is_about_unsettled(votes, awaited, question) }
 }
 
-// Whether these questions ask about a painting that lacks votes, or else the judges have run out of
+// Whether these questions ask about an unsettled painting, or else the judges have run out of
 // pairs on one that's awaited, counting the paintings that are away.
 pub spec fn works_on(
   class: Class,
@@ -43,7 +45,7 @@ pub spec fn works_on(
   judges: [StudentId],
   questions: [Question],
 ) -> Bool {
-  asks_about_unheard(class.votes(), awaited, questions) or any number in awaited {
+  asks_about_unsettled(class.votes(), awaited, questions) or any number in awaited {
     every left: Question {
       not (judges.has(left.judge)
         and is_open(class, left)
@@ -76,8 +78,8 @@ pub proof fn waiting_is_worked_on(class: Class, full_room: Class, panel: Panel) 
     spec waiting_there = selection.awaited(full_room, hanging)
     prove waiting.size > 0 and waiting.has(waiting[0])
     prove every left: Question { is_open(class, left) == is_askable(full_room, left) }
-    prove if asks_about_unheard(votes, waiting_there, plan(full_room, panel)) {
-      asks_about_unheard(votes, waiting, plan(class, panel))
+    prove if asks_about_unsettled(votes, waiting_there, plan(full_room, panel)) {
+      asks_about_unsettled(votes, waiting, plan(class, panel))
     }
   }
 }
@@ -119,7 +121,7 @@ spec fn differ_only_in_ratings(was: [Prospect], now: [Prospect]) -> Bool {
 // Whether this is a round for this class, with nothing planned yet.
 spec fn is_start_for(class: Class, votes: [Vote], awaited: [PaintingNumber], round: Round) -> Bool {
   are_entries(class, round.prospects)
-    and wants_hearings(votes, awaited, round.prospects)
+    and wants_just_unsettled(votes, awaited, round.prospects)
     and every question: Question {
       round.asked.has(question) == is_answered(class.ballots, question)
     }
@@ -154,10 +156,14 @@ spec fn may_pair(round: Round, judge: StudentId, i: Int, j: Int) -> Bool {
   }
 }
 
-// Whether votes are wanted for just the paintings that lack them.
-spec fn wants_hearings(votes: [Vote], awaited: [PaintingNumber], prospects: [Prospect]) -> Bool {
+// Whether votes are wanted for just the paintings that are unsettled.
+spec fn wants_just_unsettled(
+  votes: [Vote],
+  awaited: [PaintingNumber],
+  prospects: [Prospect],
+) -> Bool {
   every prospect in prospects {
-    (prospect.votes_wanted != 0) == lacks_votes(votes, awaited, prospect.number)
+    (prospect.votes_wanted != 0) == is_unsettled(votes, awaited, prospect.number)
   }
 }
 
@@ -174,7 +180,7 @@ proof fn round_stands_for(class: Class, votes: [Vote], awaited: [PaintingNumber]
   claim every question: Question { may_ask(round, question) == is_askable(class, question) }
   claim every question: Question {
     if may_ask(round, question) {
-      is_wanted(round.prospects, question) == is_about_unheard(votes, awaited, question)
+      is_wanted(round.prospects, question) == is_about_unsettled(votes, awaited, question)
     }
   }
 }
