@@ -28,6 +28,12 @@ fn expect_error(arguments: Str, exit_code: u8, message: Str) {
   expect read_file(saved_file) == before
 }
 
+fn expect_refusal(arguments: Str, reason: Str) {
+  expect_error(arguments, 1, "{reason}; nothing was changed")
+}
+
+fn saved_text() -> Text { read_file(saved_file) else panic("the class was saved") }
+
 // Ann painted No. 1, Bea No. 2 and Cy No. 3.
 fn with_small_class(scene: fn()) {
   with_tool(() => {
@@ -35,6 +41,15 @@ fn with_small_class(scene: fn()) {
       _ = output_of(command)
     }
 
+    scene()
+  })
+}
+
+// The small class's file has been edited, so that Ann's No. 1 and No. 4 are both "Heron".
+fn with_two_herons(scene: fn()) {
+  with_small_class(() => {
+    _ = output_of("enter Ann Reeds")
+    write_file(saved_file, saved_text().replace("Reeds", "Heron"))
     scene()
   })
 }
@@ -59,9 +74,7 @@ test "students join, and their paintings are numbered" with scenarios {
 }
 
 test "a misspelled name doesn't become a second student" with scenarios {
-  with_small_class(
-    () => expect_error("enter Anne Reeds", 1, "Anne hasn't joined the class; nothing was changed")
-  )
+  with_small_class(() => expect_refusal("enter Anne Reeds", "Anne hasn't joined the class"))
 }
 
 // A list of names that's pasted from a spreadsheet often begins with a byte-order mark.
@@ -128,7 +141,7 @@ test "a class that has one student under both apostrophes is mended as README.md
     for command in ["erase 2", "reassign 3 O’Brien", "leave Spare"] { _ = output_of(command) }
     expect output_of("list")
       == "No. 1: Heron, by O'Brien\nNo. 2: Pears, by Bea\nNo. 3: Fog, by O'Brien\n"
-    mended = json.decode_saved<Class>(read_file(saved_file) else panic("the class was saved"))
+    mended = json.decode_saved<Class>(saved_text())
     expect mended.ballots.map(ballot => ballot.choice) == [none, none, 3]
   })
 }
@@ -146,7 +159,7 @@ test "a withdrawn painting's number isn't used again" with scenarios {
     expect output_of("withdraw 3") == "Withdrew No. 3: Fog, by Cy\n"
     expect output_of("list") == "No. 1: Heron, by Ann\nNo. 2: Pears, by Bea\n"
     expect output_of("enter Cy Fog") == "Fog is No. 4.\n"
-    expect_error("withdraw 5", 1, "there's no painting No. 5; nothing was changed")
+    expect_refusal("withdraw 5", "there's no painting No. 5")
   })
 }
 
@@ -288,7 +301,7 @@ test "restoring undoes a withdrawal, and doing it again changes nothing" with sc
     }
 
     for number in [Int.min_value(), 0, 4] {
-      expect_error("restore {number}", 1, "there's no painting No. {number}; nothing was changed")
+      expect_refusal("restore {number}", "there's no painting No. {number}")
     }
   })
 }
@@ -305,10 +318,9 @@ test "a painting isn't restored while its painter has another with its title" wi
       _ = output_of(command)
     }
 
-    expect_error(
+    expect_refusal(
       "restore 1",
-      1,
-      "No. 3 is entered with the same painter and title, so withdraw that first; nothing was changed",
+      "No. 3 is entered with the same painter and title, so withdraw that first",
     )
 
     _ = output_of("withdraw 3")
@@ -318,10 +330,8 @@ test "a painting isn't restored while its painter has another with its title" wi
 
 test "an entered painting can be restored even if the file gives its title to another"
     with scenarios {
-  with_small_class(() => {
-    _ = output_of("enter Ann Reeds")
-    saved = (read_file(saved_file) else panic("the class was saved")).replace("Reeds", "Heron")
-    write_file(saved_file, saved)
+  with_two_herons(() => {
+    saved = saved_text()
     number = each(1, 4)
     expect output_of("restore {number}") == "Restored No. {number}: Heron, by Ann\n"
     expect read_file(saved_file) == saved
@@ -366,13 +376,9 @@ test "one wrong number stops all the marking, and so do numbers with --all, or n
     with scenarios {
   with_two_away(() => {
     command = each("away", "back")
-    expect_error("{command} 1 2 5", 1, "No. 5 is withdrawn; nothing was changed")
+    expect_refusal("{command} 1 2 5", "No. 5 is withdrawn")
     for number in [Int.min_value(), 0, 6] {
-      expect_error(
-        "{command} 1 2 {number}",
-        1,
-        "there's no painting No. {number}; nothing was changed",
-      )
+      expect_refusal("{command} 1 2 {number}", "there's no painting No. {number}")
     }
 
     for rest in ["", "1 --all", "--all 6"] {
@@ -483,13 +489,12 @@ test "ballots go to those who are there" with scenarios {
     expect judges_in(output_of("ballots Cy Ann ann")) == ["Ann", "Cy"]
     expect output_of("ballots Guest --each 2").count("Ballot") == 2
     expect run_command("ballots --each 0").exit_code == 2
-    expect_error("ballots --absent Anne", 1, "Anne hasn't joined the class; nothing was changed")
+    expect_refusal("ballots --absent Anne", "Anne hasn't joined the class")
 
     _ = output_of("withdraw 3")
-    expect_error(
+    expect_refusal(
       "ballots Ann Bea",
-      1,
-      "these judges have no pair left to compare: enter more paintings, or have a guest join; nothing was changed",
+      "these judges have no pair left to compare: enter more paintings, or have a guest join",
     )
   })
 }
@@ -560,19 +565,16 @@ test "slips name only the paintings that are here" with scenarios {
 test "ballots says to bring paintings just when that would give these judges a pair"
     with scenarios {
   with_two_away(() => {
-    expect_error(
+    expect_refusal(
       "ballots Ann Bea",
-      1,
       "these judges have no pair left among the paintings that are here: run `exhibit bring` to "
-        + "see what's needed from home; nothing was changed",
+        + "see what's needed from home",
     )
 
     _ = output_of("withdraw 2")
-    expect_error(
+    expect_refusal(
       "ballots Ann",
-      1,
-      "these judges have no pair left to compare: enter more paintings, or have a guest join; "
-        + "nothing was changed",
+      "these judges have no pair left to compare: enter more paintings, or have a guest join",
     )
   })
 }
@@ -669,7 +671,7 @@ test "reassign refuses a wrong number or name, or a title that the student has" 
       ("-9223372036854775808 Cy", "there's no painting No. -9223372036854775808"),
     )
 
-    expect_error("reassign {arguments}", 1, "{message}; nothing was changed")
+    expect_refusal("reassign {arguments}", message)
   })
 }
 
@@ -682,10 +684,8 @@ test "a withdrawn painting's title doesn't stop a reassignment" with scenarios {
 
 test "naming a painting's own painter works even if the file gives its title to another"
     with scenarios {
-  with_small_class(() => {
-    _ = output_of("enter Ann Reeds")
-    saved = (read_file(saved_file) else panic("the class was saved")).replace("Reeds", "Heron")
-    write_file(saved_file, saved)
+  with_two_herons(() => {
+    saved = saved_text()
     number = each(1, 4)
     expect output_of("reassign {number} Ann") == "Reassigned No. {number}: Heron, by Ann\n"
     expect read_file(saved_file) == saved
@@ -715,10 +715,9 @@ test "a slip that's out can't become a vote on its judge's own painting" with sc
     (number, former) = each((1, "Ann"), (3, "Cy"))
     before = read_file(saved_file)
     _ = output_of("reassign {number} Bea")
-    expect_error(
+    expect_refusal(
       "record 1=2 2={each(1, 3)}",
-      1,
-      "ballot 2 has a painting that's now its judge's, so leave it out; nothing was changed",
+      "ballot 2 has a painting that's now its judge's, so leave it out",
     )
 
     // If that name was a mistake too, the ballot is good again once it's put right.
@@ -739,11 +738,10 @@ test "a student gets a painting that they've voted on only once those votes are 
   if each(false, true) { class.withdraw(1) }
   with_class(class, () => {
     for (ballot, left) in [(1, "ballot 1 and ballot 3"), (3, "ballot 3")] {
-      expect_error(
+      expect_refusal(
         "reassign 2 'student 1'",
-        1,
         "Student 1 has voted on No. 2, and nobody may judge their own painting, so first erase "
-          + "{left}; nothing was changed",
+          + left,
       )
 
       _ = output_of("erase {ballot}")
@@ -763,19 +761,15 @@ test "a choice is remembered, and counts once" with scenarios {
 
 test "one wrong choice stops the whole batch" with scenarios {
   with_ballots(() => {
-    expect_error("record 1=2 2=2", 1, "No. 2 isn't on ballot 2; nothing was changed")
-    expect_error("record 1=2 4=1", 1, "there's no ballot 4; nothing was changed")
+    expect_refusal("record 1=2 2=2", "No. 2 isn't on ballot 2")
+    expect_refusal("record 1=2 4=1", "there's no ballot 4")
     expect run_command("record {each("", "1", "1=", "=2", "1=2=3", "a=b")}").exit_code == 2
   })
 }
 
 test "a choice changes only if it's erased first" with scenarios {
   with_ballots(() => {
-    expect_error(
-      "record 3=2",
-      1,
-      "ballot 3 has another choice already, so erase that first; nothing was changed",
-    )
+    expect_refusal("record 3=2", "ballot 3 has another choice already, so erase that first")
 
     expect output_of("erase 3") == "Ballot 3 is blank.\n"
     expect output_of("record 3=2") == "Recorded 1 choice.\n"
@@ -786,13 +780,12 @@ test "both of a ballot's paintings in one command are refused, whatever was reco
     with scenarios {
   with_ballots(() => {
     if each(true, false) { _ = output_of("erase 3") }
-    expect_error(
+    expect_refusal(
       "record {each("3=1 3=2", "3=2 3=1", "3=2 1=2 3=2 3=1")}",
-      1,
-      "ballot 3 is given twice, with different choices; nothing was changed",
+      "ballot 3 is given twice, with different choices",
     )
 
-    expect_error("record 3=1 3=3", 1, "No. 3 isn't on ballot 3; nothing was changed")
+    expect_refusal("record 3=1 3=3", "No. 3 isn't on ballot 3")
   })
 }
 
@@ -809,7 +802,7 @@ test "a name or a title that can't be seen is blank too" with scenarios {
     expect_error("enter Ann '{unseen}'", 2, "TITLES: can't be blank (see --help)")
 
     // A class that has such a title can still be read.
-    saved = read_file(saved_file) else panic("the class was saved")
+    saved = saved_text()
     write_file(saved_file, saved.replace("Fog", unseen))
     expect output_of("withdraw 3") == "Withdrew No. 3: {unseen}, by Cy\n"
   })
@@ -838,18 +831,12 @@ const void_ballot_file = `{"students":[{"name":"Ann"},{"name":"Bea"},{"name":"Cy
 test "an erased ballot is printed again, and a void one keeps its number" with scenarios {
   with_tool(() => {
     write_file(saved_file, void_ballot_file)
-    expect_error(
+    expect_refusal(
       "reassign 2 Ann",
-      1,
-      "Ann has voted on No. 2, and nobody may judge their own painting, so first erase ballot 1; "
-        + "nothing was changed",
+      "Ann has voted on No. 2, and nobody may judge their own painting, so first erase ballot 1",
     )
 
-    expect_error(
-      "record 2=1",
-      1,
-      "ballot 2 has a painting that's now its judge's, so leave it out; nothing was changed",
-    )
+    expect_refusal("record 2=1", "ballot 2 has a painting that's now its judge's, so leave it out")
 
     expect output_of("erase 1") == "Ballot 1 is blank.\n"
     expect_error("away 1 --all", 2, "give either the paintings' numbers or --all (see --help)")
@@ -898,7 +885,7 @@ test "a file that has one student twice is refused, or she'd judge her own paint
     with scenarios {
   with_tool(() => {
     for command in ["join Ann Bea Cy", "enter Ann a b", "enter Bea c"] { _ = output_of(command) }
-    saved = read_file(saved_file) else panic("the class was saved")
+    saved = saved_text()
     write_file(saved_file, saved.replace("Cy", each("Ann", "ann", " Ann ", "Ann\u{200b}")))
     expect_error(each("ballots", "select"), 2, broken_rule)
 
