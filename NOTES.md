@@ -40,38 +40,51 @@
   title, the message gives that one's number.
 - A withdrawn painting's number isn't given to another. A vote counts only while both its paintings
   are entered, so `restore` brings back even those that were recorded while it was out.
-- `reassign` gives a painting to anyone who has joined, even a guest or one who has left. Any choice
-  of theirs on a ballot with it is in the way, even if the other painting is withdrawn. Their blank
-  ballots on it are void for as long as it's theirs: those keep their numbers, and aren't printed
-  again. The former painter may now be asked about it.
-- `away` and `back` print the totals for all entered paintings. A withdrawn painting keeps its mark,
-  even through `--all`, and has it when it's restored.
+- `reassign` gives an entered painting to anyone who has joined, even a guest or one who has left.
+  Any choice of theirs on a ballot with it refuses that, even if the other painting is withdrawn.
+  Their blank ballots on it are void for as long as it's theirs: those keep their numbers, and
+  aren't printed again. The former painter may now be asked about it.
+- One unknown or withdrawn number refuses a whole `away` or `back`. They print the totals for all
+  entered paintings. A withdrawn painting keeps its mark, even through `--all`.
 
 ### Ballots
 - The cutoff that ballots aim at is the whole class's, away paintings included.
 - On the left of a ballot is the painting that's further behind in turns on the left, over all
   earlier ballots, whether or not they came back. Where the two are level, the older and the newer
   alternate. So a ballot keeps its sides, unless an earlier version first printed it.
-- "Set out:" lists its paintings in number order, ten to a line.
+- "Set out:" lists the slips' paintings once each, in number order and ten to a line.
+- If the judges have no pair left among the paintings that are here, `ballots` refuses. It says to
+  run `bring` if they'd have one with everything here, and otherwise suggests a guest.
+- `ballots` or `bring` with both named judges and `--absent` is a wrong command line.
 - `bring` refuses when `ballots` would with everything here. It lists painters in the order that
-  they first joined, including those who are absent or have left.
+  they first joined, including those who are absent or have left, and then goes by number.
 - Slips for named judges, and `bring` for them, steer away from the blank ballots of everyone else,
   however old, unless they're void or have a withdrawn painting. But a blank ballot is never a vote.
   So a painting that needs votes is asked about on every such slip, as far as there's room, and
   several slips may have one pair.
 - A ballot may come back in any week, even while its paintings are away. Until then, it may be
   printed again under the same number.
-- `record` skips a choice that's recorded already. It reports a ballot that's given with both of its
-  paintings before any other mistake.
+- `record` skips a choice that's recorded already, and one wrong choice refuses the whole command. A
+  ballot that's given with both of its paintings is refused as given twice, before any other mistake
+  is reported. It says to erase a ballot only if that has another choice saved.
 
 ### The selection
 - A painting without votes is rated as average. An exact tie goes to the one that was entered first.
 - If more than twenty students enter, the twenty whose best paintings did best get one place each.
   Once every entrant has a place, the votes alone decide the rest.
-- A painting that would hang but needs its four votes makes the selection wait. Its place doesn't go
-  to the next painting. One judge may give all four.
-- A selection that waits can't be forced. It says how many paintings need votes, but not whether
-  they would hang, and always says to add a guest if there are fewer than three judges.
+- If a painting would hang but still needs its four votes, its place doesn't go to the next one. One
+  judge may give all four.
+- A painting's betters are those that have beaten it, directly or through others, even if it has
+  beaten them too. So where judges disagree, one loss may be enough for them to crowd it out, and
+  then only the estimate decides whether it hangs. They crowd it out in just two cases.
+  - None of them is by its own painter, and they're by twenty or more students.
+  - One is by its own painter, and they leave it no spare place. The spare places are those left
+    once each student with a painting entered has one. A student's first painting among its betters
+    takes that student's own place, and each of the others takes a spare one.
+- A selection that waits can't be forced. It says how many paintings need votes, but not which, nor
+  whether they would hang. It always says to add a guest if there are fewer than three judges. While
+  any entered painting is away, it also says to run `bring`, and to `withdraw` any that will never
+  come back.
 - `select` doesn't close the term, so later votes or entries can change its list.
 
 ### The saved file

@@ -178,6 +178,57 @@ fn studies_and_late_entry(painter: Str, beaten: [Int]) -> Class {
   class
 }
 
+// ---- What README.md says to do ----
+
+test "the example in README.md runs as it's shown" with scenarios {
+  with_tool(() => {
+    for command in [
+      "join Ann Bea Cy",
+      `enter Ann "Grey Heron" Reeds`,
+      "enter Bea Pears",
+      "enter Cy Fog",
+    ] {
+      _ = output_of(command)
+    }
+
+    expect output_of("ballots").contains("""
+      For Bea: which should hang? Circle one on each line.
+
+        Ballot 2:      No. 4    or   No. 2
+        Ballot 3:      No. 4    or   No. 1
+        Ballot 4:      No. 1    or   No. 2
+
+      """)
+    expect output_of("record 2=4 3=1 4=2") == "Recorded 3 choices.\n"
+    expect output_of("select").starts_with("The exhibition: 4 paintings")
+
+    _ = output_of("away 2 4")
+    expect output_of("bring") == "Ann, please bring No. 2: Reeds\nCy, please bring No. 4: Fog\n"
+    expect output_of("back 2 4") == "Here: 4 paintings. Away: 0 paintings.\n"
+  })
+}
+
+test "a name or a title that's corrected in the file keeps its votes" with scenarios {
+  with_ballots(() => {
+    write_file(saved_file, saved_text().replace("Cy", "Si").replace("Fog", "Fig"))
+    expect output_of("list").ends_with("No. 3: Fig, by Si\n")
+
+    // He has had his only pair.
+    expect judges_in(output_of("ballots")) == ["Ann", "Bea"]
+  })
+}
+
+test "two paintings with one title swap painters by way of a third student" with scenarios {
+  with_tool(() => {
+    for command in ["join Ann Bea Cy", "enter Ann Untitled", "enter Bea Untitled"] {
+      _ = output_of(command)
+    }
+
+    for command in ["reassign 1 Cy", "reassign 2 Ann", "reassign 1 Bea"] { _ = output_of(command) }
+    expect output_of("list") == "No. 1: Untitled, by Bea\nNo. 2: Untitled, by Ann\n"
+  })
+}
+
 // ---- Students, names and titles ----
 
 test "students join, and their paintings are numbered" with scenarios {
