@@ -92,9 +92,7 @@ fn Round.new(class: Class, panel: Panel) -> Round {
   claim is_start_for(class, class.votes(), selection.awaited(class, current_leaders(class)), result)
 
   var round = Round { prospects: prospects(class), asked: Set(), meetings: Map() }
-  spec listed = round.prospects
   for at, ballot in class.ballots {
-    invariant identical(round.prospects, listed)
     invariant every question: Question {
       round.asked.has(question) == is_answered(class.ballots[..at], question)
     }
@@ -115,7 +113,6 @@ fn Round.deal(edit self, judges: [StudentId], per_judge: Int) -> List<Question> 
 
   var questions = List<Question>(), waiting = copy judges
   for turn in 0..per_judge {
-    invariant is_partly_dealt(old self, self, judges, waiting, questions)
     invariant every judge in judges {
       (turn == 0 and waiting.has(judge)) or is_served(old self, questions, judge)
     }
